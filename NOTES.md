@@ -1,0 +1,15 @@
+# Notes
+
+## Open questions about the spec
+- **Which of several matching rules wins?** The spec only says "ordered". Here the first one does.
+- **When do two rows "agree"?** Here, when moving an input from one to the other never changes its outcome. So rows that get the same outcomes from different rules merge, and two rows that both read "mixed" stay apart if they're mixed in different ways.
+- **What is a cell where some inputs get one outcome and the rest get none?** Here it's mixed. Empty means that no input gets an outcome.
+- **What is a "newly dead" rule?** Here, one that decided some input before the edit and decides none after it. A rule that was dead already stays, and so does one that only repeats what a later rule would say.
+
+## Rules that must always hold
+1. A cell shows an outcome only if every input that it stands for gets that outcome. It's empty only if none gets any, and otherwise it's mixed.
+2. A cell names exactly the rules that decide its inputs.
+3. Painting gives the painted cells' inputs the new outcome, and changes no other input's outcome, even one that isn't on the grid.
+4. Painting removes the rules that it leaves with nothing to decide. My other rules stay as I wrote them, in their order.
+5. Every input that has the fixed values is in exactly one cell.
+6. Neighbors under one heading are apart only if they disagree, or if I asked to keep them apart.
