@@ -1,0 +1,158 @@
+// Sets of whole numbers, kept as spans so that a wide range costs no more than a narrow one.
+
+// The numbers from low to high, including both.
+pub data Span { low: Int, high: Int }
+
+pub fn Span.has(self, value: Int) -> Bool { @low <= value <= @high }
+
+// The spans are in order and never touch, so equal sets have equal spans.
+pub type ValueSet { pub readonly spans: List<Span> }
+  claim is_tidy(@spans)
+
+spec fn is_tidy(spans: [Span]) -> Bool {
+  (every span in spans { span.low <= span.high }) and every j in 0..spans.size {
+    every i in 0..j { spans[i].high + 1 < spans[j].low }
+  }
+}
+
+pub spec fn in_spans(spans: [Span], value: Int) -> Bool {
+  any span in spans { span.has(value) }
+}
+
+pub spec fn ValueSet.has(self, value: Int) -> Bool { in_spans(@spans, value) }
+
+// The spans may overlap, and be in any order.
+pub fn ValueSet.new(spans: [Span]) -> ValueSet {
+  require spans.all(span => span.low <= span.high)
+  claim every value: Int { result.has(value) == in_spans(spans, value) }
+
+  sorted = spans.sorted_by(span => span.low)
+  var merged = List<Span>()
+  for at, span in sorted {
+    invariant is_tidy(merged)
+    invariant every value: Int { in_spans(merged, value) == in_spans(sorted[..at], value) }
+    invariant if at < sorted.size {
+      every done in merged { done.low <= sorted[at].low }
+    }
+
+    add_span(edit merged, span)
+  }
+
+  ValueSet { spans: merged }
+}
+
+fn add_span(edit spans: List<Span>, span: Span) {
+  proved require is_tidy(spans) and span.low <= span.high
+  proved require every earlier in spans { earlier.low <= span.low }
+  claim is_tidy(spans)
+  claim every value: Int {
+    in_spans(spans, value) == (in_spans(old spans, value) or span.has(value))
+  }
+
+  if edit spans.last() is some(last) and (span.low <= last.high or span.low - 1 == last.high) {
+    last.high = max(last.high, span.high)
+  } else {
+    spans.push(span)
+  }
+}
+
+pub fn ValueSet.lowest(self) -> Int? {
+  claim if result is some(value) {
+    @has(value)
+  } else {
+    every value: Int { not @has(value) }
+  }
+
+  @spans.first()?.low
+}
+
+pub fn ValueSet.is_empty(self) -> Bool { @spans.is_empty() }
+
+pub fn ValueSet.overlaps(self, other: ValueSet) -> Bool {
+  claim result or every value: Int { not (@has(value) and other.has(value)) }
+
+  for span in @spans {
+    at = other.first_reaching(span.low)
+    if at < other.spans.size and other.spans[at].low <= span.high { return true }
+  }
+
+  false
+}
+
+pub fn ValueSet.is_within(self, other: ValueSet) -> Bool {
+  claim if result {
+    every value: Int {
+      if @has(value) { other.has(value) }
+    }
+  }
+
+  for span in @spans {
+    around = other.spans.get(other.first_reaching(span.high)) else return false
+    if span.low < around.low { return false }
+  }
+
+  true
+}
+
+// Returns the position of the first span that isn't wholly below the value.
+fn ValueSet.first_reaching(self, value: Int) -> Int {
+  claim 0 <= result <= @spans.size
+  claim every at, span in @spans { (span.high < value) == (at < result) }
+
+  @spans.partition_point(span => span.high < value)
+}
+
+pub fn ValueSet.intersection(self, other: ValueSet) -> ValueSet {
+  claim every value: Int { result.has(value) == (@has(value) and other.has(value)) }
+
+  var spans = List<Span>(), i = 0, j = 0
+  while i < @spans.size and j < other.spans.size {
+    invariant 0 <= i <= @spans.size and 0 <= j <= other.spans.size and is_tidy(spans)
+    invariant if i < @spans.size and j < other.spans.size {
+      every done in spans { done.high + 1 < max(@spans[i].low, other.spans[j].low) }
+    }
+
+    invariant every value: Int {
+      if in_spans(spans, value) { @has(value) and other.has(value) }
+    }
+
+    invariant every value: Int {
+      every a, mine in @spans {
+        every b, theirs in other.spans {
+          if (a < i or b < j) and mine.has(value) and theirs.has(value) { in_spans(spans, value) }
+        }
+      }
+    }
+
+    (mine, theirs) = (@spans[i], other.spans[j])
+    common = Span { low: max(mine.low, theirs.low), high: min(mine.high, theirs.high) }
+    if common.low <= common.high { spans.push(common) }
+    if mine.high < theirs.high { i += 1 } else { j += 1 }
+  }
+
+  ValueSet { spans }
+}
+
+pub fn ValueSet.complement(self) -> ValueSet {
+  claim every value: Int { result.has(value) == not @has(value) }
+
+  var gaps = List<Span>(), low = Int.min_value()
+  for at, span in @spans {
+    invariant low == if at == 0 { Int.min_value() } else { @spans[at - 1].high + 1 }
+    invariant is_tidy(gaps) and every gap in gaps { gap.high + 1 < low }
+    invariant every value: Int { in_spans(gaps, value) == (value < low and not @has(value)) }
+
+    if low < span.low { gaps.push(Span { low, high: span.low - 1 }) }
+    if span.high == Int.max_value() { return ValueSet { spans: gaps } }
+    low = span.high + 1
+  }
+
+  gaps.push(Span { low, high: Int.max_value() })
+  ValueSet { spans: gaps }
+}
+
+pub fn ValueSet.union(self, other: ValueSet) -> ValueSet {
+  claim every value: Int { result.has(value) == (@has(value) or other.has(value)) }
+
+  ValueSet(@spans + other.spans)
+}
