@@ -1,0 +1,96 @@
+// The one hard question, which every other comes down to: does any point escape all of some
+// regions? It's as hard as SAT, and is answered much as a SAT solver would.
+
+import ./space { Region, Space }
+
+pub spec fn is_covered(covers: [Frozen<Region>], point: [Int]) -> Bool {
+  any cover in covers { cover.has(point) }
+}
+
+spec fn in_any(parts: [Space], point: [Int]) -> Bool {
+  any part in parts { part.has(point) }
+}
+
+// Returns a point of the space that no cover has, or none if there's no such point.
+pub fn find_uncovered(whole: Space, covers: [Frozen<Region>]) -> List<Int>? {
+  claim if result is some(point) {
+    whole.has(point) and not is_covered(covers, point)
+  } else {
+    every point: List<Int> {
+      if whole.has(point) { is_covered(covers, point) }
+    }
+  }
+
+  nearby = overlapping(whole, covers)
+  var pending: List<Space> = [whole]
+  while pending.pop() is some(part) {
+    invariant every point: List<Int> {
+      if in_any(pending, point) { whole.has(point) }
+    }
+
+    invariant every point: List<Int> {
+      if whole.has(point) { in_any(pending, point) or is_covered(nearby, point) }
+    }
+
+    at = best_cover(part, nearby) else return part.corner()
+    push_remainder(edit pending, part, nearby[at].value)
+  }
+
+  none
+}
+
+fn overlapping(part: Space, covers: [Frozen<Region>]) -> List<Frozen<Region>> {
+  claim every point: List<Int> {
+    if part.has(point) { is_covered(result, point) == is_covered(covers, point) }
+  }
+
+  covers.filter(cover => part.may_overlap(cover.value))
+}
+
+// Picks the overlapping cover that leaves the fewest pieces when it's taken away. Any would give
+// the right answer, but this is what keeps the search short.
+fn best_cover(part: Space, covers: [Frozen<Region>]) -> Int? {
+  claim if result is none {
+    every point: List<Int> { not (part.has(point) and is_covered(covers, point)) }
+  }
+
+  var best: Int? = none, fewest = 0
+  for at, cover in covers {
+    invariant if best is none {
+      every point: List<Int> { not (part.has(point) and is_covered(covers[..at], point)) }
+    }
+
+    if not part.may_overlap(cover.value) { continue }
+    pieces = cover.limits.count(limit => not part.is_within(limit))
+    if pieces == 0 { return at }
+    if best is none or pieces < fewest {
+      best = at
+      fewest = pieces
+    }
+  }
+
+  best
+}
+
+// Adds the pieces that are left of a part when a cover is taken away.
+fn push_remainder(edit pieces: List<Space>, part: Space, cover: Region) {
+  claim every point: List<Int> {
+    in_any(pieces, point) == (in_any(old pieces, point) or part.has(point) and not cover.has(point))
+  }
+
+  var rest = part
+  for at, limit in cover.limits {
+    invariant every point: List<Int> {
+      rest.has(point) == (part.has(point) and every done in cover.limits[..at] { done.has(point) })
+    }
+
+    invariant every point: List<Int> {
+      in_any(pieces, point)
+        == (in_any(old pieces, point) or part.has(point) and not rest.has(point))
+    }
+
+    if rest.is_within(limit) { continue }
+    if rest.outside(limit) is some(piece) { pieces.push(piece) }
+    rest = rest.inside(limit) else return
+  }
+}

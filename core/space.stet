@@ -1,0 +1,100 @@
+// The geometry of inputs. Fields are numbered here, and so are their values, so an input is a
+// point: a list with one number for each field.
+
+import ./value_set { ValueSet }
+
+// Asks that one field has one of some values.
+pub data Limit { field: Size, values: ValueSet }
+
+pub spec fn Limit.has(self, point: [Int]) -> Bool {
+  @field < point.size and @values.has(point[@field])
+}
+
+// The points that are within all of some limits. It says nothing of the other fields, so it's as
+// small as the rule or the heading that it stands for.
+pub data Region { limits: List<Limit> }
+
+pub spec fn Region.has(self, point: [Int]) -> Bool {
+  every limit in @limits { limit.has(point) }
+}
+
+// Every combination of some values of each field. Unlike a Region, it always has a point.
+pub type Space { pub readonly sides: List<Frozen<ValueSet>> }
+  claim every side in @sides { side.spans.size > 0 }
+
+pub spec fn Space.has(self, point: [Int]) -> Bool {
+  point.size == @sides.size and every field in 0..@sides.size { @sides[field].has(point[field]) }
+}
+
+pub fn Space.new(sides: [ValueSet]) -> Space {
+  require sides.all(side => not side.is_empty())
+
+  Space { sides: sides.map(side => Frozen.of(side)) }
+}
+
+pub fn Space.corner(self) -> List<Int> {
+  claim @has(result)
+
+  @sides.map(side => side.spans[0].low)
+}
+
+// Returns the part that's within the limit, or none if there's no such part.
+pub fn Space.inside(take self, limit: Limit) -> Space? {
+  claim every point: List<Int> {
+    (result is some(part) and part.has(point)) == ((old self).has(point) and limit.has(point))
+  }
+
+  side = @sides[limit.field].intersection(limit.values)
+  if side.is_empty() { return none }
+  var sides = @sides
+  sides[limit.field] = Frozen.of(side)
+  Space { sides }
+}
+
+pub fn Space.outside(self, limit: Limit) -> Space? {
+  claim every point: List<Int> {
+    (result is some(part) and part.has(point)) == (@has(point) and not limit.has(point))
+  }
+
+  @inside(Limit { field: limit.field, values: limit.values.complement() })
+}
+
+pub fn Space.intersection(self, region: Region) -> Space? {
+  claim every point: List<Int> {
+    (result is some(part) and part.has(point)) == (@has(point) and region.has(point))
+  }
+
+  if not @may_overlap(region) { return none }
+  var rest = self
+  for at, limit in region.limits {
+    invariant every point: List<Int> {
+      rest.has(point) == (@has(point) and every done in region.limits[..at] { done.has(point) })
+    }
+
+    rest = try rest.inside(limit)
+  }
+
+  rest
+}
+
+// A quick test, which looks at each limit alone. So it passes a region whose limits contradict
+// each other.
+pub fn Space.may_overlap(self, region: Region) -> Bool {
+  claim result or every point: List<Int> { not (@has(point) and region.has(point)) }
+
+  for limit in region.limits {
+    if not @sides[limit.field].overlaps(limit.values) { return false }
+  }
+
+  true
+}
+
+pub fn Space.is_within(self, limit: Limit) -> Bool {
+  claim if result {
+    every point: List<Int> {
+      if @has(point) { limit.has(point) }
+    }
+  }
+
+  @sides[limit.field].is_within(limit.values)
+}
