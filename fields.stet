@@ -1,0 +1,179 @@
+// Fields, the conditions that are written about them, and how both become geometry.
+
+part of rulegrid
+
+pub data Field { name: Text, domain: Domain }
+
+// All that a field can hold. A grid lists choices in the order that they have here.
+pub type Domain = numbers(Span) | choices(List<Text>)
+
+pub fn number_field(name: Str, low: Int = Int.min_value(), high: Int = Int.max_value()) -> Field {
+  Field { name, domain: :numbers(Span { low, high }) }
+}
+
+pub fn choice_field(name: Str, take choices: List<Text>) -> Field {
+  Field { name, domain: :choices(choices) }
+}
+
+// What one field of one input holds.
+pub type Value = number(Int) | choice(Text)
+
+pub data Condition { field: Text, allowed: Allowed }
+
+pub type Allowed = ranges(List<Span>) | one_of(List<Text>) | none_of(List<Text>)
+
+// Both ends are included.
+pub fn between(field: Str, low: Int, high: Int) -> Condition {
+  Condition { field, allowed: :ranges([Span { low, high }]) }
+}
+
+pub fn at_least(field: Str, low: Int) -> Condition { between(field, low, Int.max_value()) }
+pub fn at_most(field: Str, high: Int) -> Condition { between(field, Int.min_value(), high) }
+pub fn exactly(field: Str, number: Int) -> Condition { between(field, number, number) }
+
+pub fn one_of(field: Str, take choices: List<Text>) -> Condition {
+  Condition { field, allowed: :one_of(choices) }
+}
+
+pub fn none_of(field: Str, take choices: List<Text>) -> Condition {
+  Condition { field, allowed: :none_of(choices) }
+}
+
+// Fields that have been checked. An input is a point in `inputs`, with a code for each field: a
+// number is its own code, and a choice's code is its position.
+type Schema { fields: List<Field>, inputs: Space }
+  claim @inputs.sides.size == @fields.size
+  claim are_distinct(@fields.map(field => field.name))
+  claim every field in @fields { field.has_distinct_choices() }
+  claim every at, field in @fields {
+    every code: Int {
+      @inputs.sides[at].has(code) == (field.value_of(code) is not none)
+    }
+  }
+
+spec fn are_distinct(names: [Text]) -> Bool {
+  every j in 0..names.size {
+    every i in 0..j { names[i] != names[j] }
+  }
+}
+
+spec fn Field.has_distinct_choices(self) -> Bool {
+  if @domain is :choices(choices) { are_distinct(choices) } else { true }
+}
+
+spec fn Field.value_of(self, code: Int) -> Value? {
+  match @domain {
+    :numbers(span) => if span.low <= code <= span.high { :number(code) } else { none }
+    :choices(choices) => if 0 <= code < choices.size { :choice(choices[code]) } else { none }
+  }
+}
+
+spec fn Allowed.has(self, value: Value) -> Bool {
+  match self {
+    :ranges(spans) => value is :number(number) and value_set.in_spans(spans, number)
+    :one_of(choices) => value is :choice(choice) and choices.has(choice)
+    :none_of(choices) => value is :choice(choice) and not choices.has(choice)
+  }
+}
+
+// What a condition means, as it's written. The package's claims all rest on this.
+spec fn Schema.meets(self, point: [Int], condition: Condition) -> Bool {
+  at = @fields.find_where(field => field.name == condition.field) else return false
+  at < point.size
+    and @fields[at].value_of(point[at]) is some(value)
+    and condition.allowed.has(value)
+}
+
+spec fn Schema.meets_all(self, point: [Int], conditions: [Condition]) -> Bool {
+  every condition in conditions { @meets(point, condition) }
+}
+
+fn Schema.new(take fields: List<Field>) -> Schema {
+  if repeated(fields.map(field => field.name)) is some(name) { fail Problem.repeated_field(name) }
+  inputs = Space(fields.map(field => field.all_codes()))
+  Schema { fields, inputs }
+}
+
+fn repeated(names: [Text]) -> Text? {
+  claim (result is none) == are_distinct(names)
+
+  var seen = Set<Text>()
+  for at, name in names {
+    invariant every other: Text { seen.has(other) == names[..at].has(other) }
+
+    if seen.has(name) { return name }
+    seen.add(name)
+  }
+
+  none
+}
+
+fn Field.all_codes(self) -> ValueSet {
+  claim if succeeds { @has_distinct_choices() }
+  claim if succeeds {
+    every code: Int { result.has(code) == (@value_of(code) is not none) }
+  }
+
+  span = match @domain {
+    :numbers(numbers) => numbers
+    :choices(choices) => {
+      if repeated(choices) is some(choice) { fail Problem.repeated_choice(@name, choice) }
+      Span { low: 0, high: choices.size - 1 }
+    }
+  }
+
+  if span.low > span.high { fail Problem.no_values(@name) }
+  ValueSet([span])
+}
+
+fn Schema.position_of(self, name: Str) -> Size {
+  @fields.find_where(field => field.name == name) else fail Problem.unknown_field(name)
+}
+
+fn Schema.region_of(self, conditions: [Condition]) -> Region {
+  claim if succeeds {
+    every point: List<Int> {
+      if @inputs.has(point) { result.has(point) == @meets_all(point, conditions) }
+    }
+  }
+
+  Region { limits: conditions.map(condition => @limit_of(condition)) }
+}
+
+fn Schema.limit_of(self, condition: Condition) -> Limit {
+  claim if succeeds {
+    every point: List<Int> {
+      if @inputs.has(point) { result.has(point) == @meets(point, condition) }
+    }
+  }
+
+  field = @position_of(condition.field)
+  Limit { field, values: @fields[field].codes_of(condition.allowed) }
+}
+
+fn Field.codes_of(self, allowed: Allowed) -> ValueSet {
+  proved require @has_distinct_choices()
+  claim if succeeds {
+    every code: Int {
+      if @value_of(code) is some(value) { result.has(code) == allowed.has(value) }
+    }
+  }
+
+  match allowed {
+    :ranges(spans) => {
+      if @domain is not :numbers(_) { fail Problem.wrong_kind(@name) }
+      if spans.any(span => span.low > span.high) { fail Problem.backward_range(@name) }
+      ValueSet(spans)
+    }
+    :one_of(choices) => @codes_of_choices(choices)
+    :none_of(choices) => @codes_of_choices(choices).complement()
+  }
+}
+
+fn Field.codes_of_choices(self, wanted: [Text]) -> ValueSet {
+  :choices(choices) = @domain else fail Problem.wrong_kind(@name)
+  ValueSet(wanted.map(choice => {
+    code = choices.find(choice) else fail Problem.unknown_choice(@name, choice)
+    Span { low: code, high: code }
+  }))
+}
