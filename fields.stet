@@ -177,3 +177,39 @@ fn Field.codes_of_choices(self, wanted: [Text]) -> ValueSet {
     Span { low: code, high: code }
   }))
 }
+
+spec fn Schema.is_point_of(self, point: [Int], input: Map<Text, Value>) -> Bool {
+  @inputs.has(point)
+    and every at, field in @fields { field.value_of(point[at]) == input.get(field.name) }
+}
+
+fn Schema.point_of(self, input: Map<Text, Value>) -> List<Int> {
+  claim if succeeds { @is_point_of(result, input) }
+  claim every point: List<Int> {
+    if @is_point_of(point, input) { succeeds and result == point }
+  }
+
+  @fields.map(
+    field => field.code_of(input.get(field.name) else fail Problem.missing_value(field.name))
+  )
+}
+
+fn Field.code_of(self, value: Value) -> Int {
+  proved require @has_distinct_choices()
+  claim if succeeds { @value_of(result) == value }
+  claim every code: Int {
+    if @value_of(code) == value { succeeds and result == code }
+  }
+
+  match value {
+    :number(number) => {
+      :numbers(span) = @domain else fail Problem.wrong_kind(@name)
+      if not span.has(number) { fail Problem.out_of_range(@name, number) }
+      number
+    }
+    :choice(choice) => {
+      :choices(choices) = @domain else fail Problem.wrong_kind(@name)
+      choices.find(choice) else fail Problem.unknown_choice(@name, choice)
+    }
+  }
+}

@@ -9,6 +9,9 @@ pub type Problem =
   | unknown_choice(Text, Text)
   | wrong_kind(Text)
   | backward_range(Text)
+  | missing_value(Text)
+  | out_of_range(Text, Int)
+  | in_rule(Int, Problem)
 
 Problem is Shown {
   fn text(self) -> Text {
@@ -20,6 +23,9 @@ Problem is Shown {
       :unknown_choice(field, choice) => "the field \"{field}\" has no choice called \"{choice}\""
       :wrong_kind(field) => "the field \"{field}\" was given a number for a choice, or the reverse"
       :backward_range(field) => "a range of the field \"{field}\" ends before it starts"
+      :missing_value(field) => "the input has no value for the field \"{field}\""
+      :out_of_range(field, number) => "{number} is outside the range of the field \"{field}\""
+      :in_rule(at, problem) => "in the rule at position {at}, {problem}"
     }
   }
 }

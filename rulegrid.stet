@@ -3,7 +3,7 @@
 
 pub module
 
-part fields, problems
+part fields, problems, rules
 
 import ./core/space { Limit, Region, Space }
 import ./core/value_set { ValueSet }

@@ -18,6 +18,12 @@ pub spec fn Region.has(self, point: [Int]) -> Bool {
   every limit in @limits { limit.has(point) }
 }
 
+pub fn Region.contains(self, point: [Int]) -> Bool {
+  claim result == @has(point)
+
+  @limits.all(limit => limit.values.contains(point[limit.field]))
+}
+
 // Every combination of some values of each field. Unlike a Region, it always has a point.
 pub type Space { pub readonly sides: List<Frozen<ValueSet>> }
   claim every side in @sides { side.spans.size > 0 }

@@ -68,6 +68,12 @@ pub fn ValueSet.lowest(self) -> Int? {
 
 pub fn ValueSet.is_empty(self) -> Bool { @spans.is_empty() }
 
+pub fn ValueSet.contains(self, value: Int) -> Bool {
+  claim result == @has(value)
+
+  @spans.get(@first_reaching(value)) is some(span) and span.low <= value
+}
+
 pub fn ValueSet.overlaps(self, other: ValueSet) -> Bool {
   claim result or every value: Int { not (@has(value) and other.has(value)) }
 

@@ -1,0 +1,79 @@
+// An ordered list of rules, and what it decides for one input.
+
+part of rulegrid
+
+// Matches the inputs that meet all of its conditions. The name is only for people, and needn't be
+// unique.
+pub data Rule<Outcome: Owned> { name: Text, when: List<Condition>, outcome: Outcome }
+
+// Rules that have been checked against their fields. The first that matches an input decides it.
+pub type RuleList<Outcome: Owned + Copy + Equal> {
+  pub readonly rules: List<Rule<Outcome>>,
+  schema: Schema,
+  regions: List<Frozen<Region>>,
+}
+  claim @regions.size == @rules.size
+  claim every at in 0..@rules.size {
+    every point: List<Int> {
+      if @schema.inputs.has(point) {
+        @regions[at].has(point) == @schema.meets_all(point, @rules[at].when)
+      }
+    }
+  }
+
+// The position of the rule that decides an input.
+spec fn RuleList.decider(self, point: [Int]) -> Int? {
+  @rules.find_where(rule => @schema.meets_all(point, rule.when))
+}
+
+spec fn RuleList.outcome_at(self, point: [Int]) -> Outcome? {
+  if @decider(point) is some(at) { @rules[at].outcome } else { none }
+}
+
+pub fn RuleList.new(take fields: List<Field>, take rules: List<Rule<Outcome>>) -> RuleList<Outcome>
+    fails Problem {
+  claim if succeeds {
+    identical(result.rules, old rules) and result.fields() == old fields
+  }
+
+  RuleList.of_schema(Schema(fields), rules)
+}
+
+fn RuleList.of_schema(take schema: Schema, take rules: List<Rule<Outcome>>) -> RuleList<Outcome> {
+  var regions = List<Frozen<Region>>()
+  for at, rule in rules {
+    invariant regions.size == at
+    invariant every done in 0..at {
+      every point: List<Int> {
+        if schema.inputs.has(point) {
+          regions[done].has(point) == schema.meets_all(point, rules[done].when)
+        }
+      }
+    }
+
+    region = schema.region_of(rule.when) catch problem { fail Problem.in_rule(at, problem) }
+    regions.push(Frozen.of(region))
+  }
+
+  RuleList { rules, schema, regions }
+}
+
+pub fn RuleList.fields(self) -> [Field] { @schema.fields }
+
+// `rule` is a position in the list.
+pub data Decision<Outcome: Owned> { rule: Int, outcome: Outcome }
+
+// Returns none if no rule matches. The input needs a value for every field, and may have others.
+pub fn RuleList.decide(self, input: Map<Text, Value>) -> Decision<Outcome>? fails Problem {
+  claim every point: List<Int> {
+    if @schema.is_point_of(point, input) {
+      succeeds
+        and result?.rule == @decider(point)
+        and identical(result?.outcome, @outcome_at(point))
+    }
+  }
+
+  codes = @schema.point_of(input)
+  rule = try @regions.find_where(region => region.contains(codes))
+  Decision { rule, outcome: @rules[rule].outcome }
+}
