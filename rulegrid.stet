@@ -3,8 +3,9 @@
 
 pub module
 
-part fields, problems, rules
+part cells, fields, problems, rules
 
+import ./core/search { find_uncovered }
 import ./core/space { Limit, Region, Space }
 import ./core/value_set { ValueSet }
 

@@ -32,6 +32,12 @@ pub spec fn Space.has(self, point: [Int]) -> Bool {
   point.size == @sides.size and every field in 0..@sides.size { @sides[field].has(point[field]) }
 }
 
+pub spec fn Space.is_part_of(self, whole: Space) -> Bool {
+  every point: List<Int> {
+    if @has(point) { whole.has(point) }
+  }
+}
+
 pub fn Space.new(sides: [ValueSet]) -> Space {
   require sides.all(side => not side.is_empty())
 
