@@ -3,7 +3,7 @@
 
 pub module
 
-part cells, fields, problems, rules
+part cells, cuts, fields, problems, rules
 
 import ./core/search { find_uncovered }
 import ./core/space { Limit, Region, Space }

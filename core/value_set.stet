@@ -162,3 +162,23 @@ pub fn ValueSet.union(self, other: ValueSet) -> ValueSet {
 
   ValueSet(@spans + other.spans)
 }
+
+// Returns each number that's in the set when the one below it isn't, or the reverse.
+pub fn ValueSet.edges(self) -> List<Int> {
+  var edges = List<Int>()
+  for span in @spans {
+    if span.low > Int.min_value() { edges.push(span.low) }
+    if span.high < Int.max_value() { edges.push(span.high + 1) }
+  }
+
+  edges
+}
+
+// Returns the highest member below the edge and the member after that, if there are both.
+pub fn ValueSet.around(self, edge: Int) -> (Int, Int)? {
+  at = @first_reaching(edge)
+  next = try @spans.get(at)
+  if next.low < edge { return (edge - 1, edge) }
+  previous = try @spans.get(at - 1)
+  (previous.high, next.low)
+}
