@@ -53,7 +53,9 @@ fn disagree<Outcome: Owned + Equal>(
     (has_a, has_b) = (rule.values.contains(a), rule.values.contains(b))
     if has_a != has_b and area.intersection(rule.rest.value) is some(matched) {
       other = if has_a { b } else { a }
-      if not always_gives(rules[at + 1..], other, rule.outcome, matched, earlier) { return true }
+      if not always_gives(rules[at + 1..], other, rule.outcome, matched, copy earlier) {
+        return true
+      }
     }
 
     if has_a or has_b { earlier.push(rule.rest) }

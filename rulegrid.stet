@@ -3,10 +3,10 @@
 
 pub module
 
-part cells, cuts, fields, problems, rules
+part axes, cells, cuts, fields, problems, rules, wording
 
 import ./core/search { find_uncovered }
-import ./core/space { Limit, Region, Space }
+import ./core/space { Limit, Region, Space, count_holding }
 import ./core/value_set { ValueSet }
 
 // The numbers from low to high, including both.

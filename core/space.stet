@@ -1,7 +1,7 @@
 // The geometry of inputs. Fields are numbered here, and so are their values, so an input is a
 // point: a list with one number for each field.
 
-import ./value_set { ValueSet }
+import ./value_set { Span, ValueSet }
 
 // Asks that one field has one of some values.
 pub data Limit { field: Size, values: ValueSet }
@@ -109,4 +109,32 @@ pub fn Space.is_within(self, limit: Limit) -> Bool {
   }
 
   @sides[limit.field].is_within(limit.values)
+}
+
+pub spec fn count_holding(parts: [Space], point: [Int]) -> Int {
+  parts.count(part => part.has(point))
+}
+
+// Each of the space's points is in exactly one of the parts, and they have no other points.
+pub spec fn Space.is_tiled_by(self, parts: [Space]) -> Bool {
+  every point: List<Int> {
+    count_holding(parts, point) == if @has(point) { 1 } else { 0 }
+  }
+}
+
+// Slices the space into bands along a field, starting a new one at each cut.
+pub fn Space.split(self, field: Size, cuts: [Int]) -> List<Space> {
+  claim @is_tiled_by(result)
+
+  var bands = List<Space>(), rest = self
+  for cut in cuts {
+    invariant @is_tiled_by(bands + [rest])
+
+    onward = Limit { field, values: ValueSet([Span { low: cut, high: Int.max_value() }]) }
+    if rest.outside(onward) is some(band) { bands.push(band) }
+    rest = rest.inside(onward) else return bands
+  }
+
+  bands.push(rest)
+  bands
 }

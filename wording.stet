@@ -1,0 +1,59 @@
+// Turns geometry back into conditions and labels.
+
+part of rulegrid
+
+fn Schema.condition_on(self, field: Size, area: Space) -> Condition {
+  claim every point: List<Int> {
+    if @inputs.has(point) { @meets(point, result) == area.sides[field].has(point[field]) }
+  }
+
+  Condition {
+    field: @fields[field].name,
+    allowed: @fields[field].allowing(area.sides[field].value),
+  }
+}
+
+fn Field.allowing(self, codes: ValueSet) -> Allowed {
+  proved require @has_distinct_choices()
+  claim every code: Int {
+    if @value_of(code) is some(value) { result.has(value) == codes.has(code) }
+  }
+
+  :choices(choices) = @domain else return :ranges(codes.spans)
+  var chosen = List<Text>()
+  for at, choice in choices {
+    invariant every code in 0..choices.size {
+      chosen.has(choices[code]) == (code < at and codes.has(code))
+    }
+
+    if codes.contains(at) { chosen.push(choice) }
+  }
+
+  :one_of(chosen)
+}
+
+Allowed is Shown {
+  fn text(self) -> Text {
+    match self {
+      :ranges([]) | :one_of([]) => "nothing"
+      :none_of([]) => "any"
+      :ranges(spans) => spans.map(span_label).join(", ")
+      :one_of(choices) => choices.join(", ")
+      :none_of(choices) => "any but {choices.join(", ")}"
+    }
+  }
+}
+
+Condition is Shown {
+  fn text(self) -> Text { "{@field}: {@allowed}" }
+}
+
+fn span_label(span: Span) -> Text {
+  if span.low == span.high { return "{span.low}" }
+  match (span.low == Int.min_value(), span.high == Int.max_value()) {
+    (true, true) => "any"
+    (true, false) => "up to {span.high}"
+    (false, true) => "{span.low} or more"
+    (false, false) => "{span.low} to {span.high}"
+  }
+}
