@@ -67,7 +67,3 @@ fn Schema.headings_of(self, lines: [Space], fields: [Size]) -> List<Heading> {
 
   headings
 }
-
-fn Schema.is_limited(self, field: Size, area: Space) -> Bool {
-  area.sides[field] != @inputs.sides[field]
-}

@@ -11,6 +11,7 @@ pub type Problem =
   | backward_range(Text)
   | missing_value(Text)
   | out_of_range(Text, Int)
+  | nothing_to_show
   | in_rule(Int, Problem)
 
 Problem is Shown {
@@ -25,6 +26,7 @@ Problem is Shown {
       :backward_range(field) => "a range of the field \"{field}\" ends before it starts"
       :missing_value(field) => "the input has no value for the field \"{field}\""
       :out_of_range(field, number) => "{number} is outside the range of the field \"{field}\""
+      :nothing_to_show => "no input meets all of the fixed conditions"
       :in_rule(at, problem) => "in the rule at position {at}, {problem}"
     }
   }

@@ -3,7 +3,7 @@
 
 pub module
 
-part axes, cells, cuts, fields, problems, rules, wording
+part axes, cells, cuts, fields, grid, problems, rules, wording
 
 import ./core/search { find_uncovered }
 import ./core/space { Limit, Region, Space, count_holding }

@@ -2,6 +2,32 @@
 
 part of rulegrid
 
+// Returns a condition for each field that the area limits.
+fn Schema.conditions_of(self, area: Space) -> List<Condition> {
+  require area.sides.size == @fields.size
+  claim every point: List<Int> {
+    if @inputs.has(point) { @meets_all(point, result) == area.has(point) }
+  }
+
+  var conditions = List<Condition>()
+  for field in 0..@fields.size {
+    invariant every point: List<Int> {
+      if @inputs.has(point) {
+        @meets_all(point, conditions)
+          == every done in 0..field { area.sides[done].has(point[done]) }
+      }
+    }
+
+    if @is_limited(field, area) { conditions.push(@condition_on(field, area)) }
+  }
+
+  conditions
+}
+
+fn Schema.is_limited(self, field: Size, area: Space) -> Bool {
+  area.sides[field] != @inputs.sides[field]
+}
+
 fn Schema.condition_on(self, field: Size, area: Space) -> Condition {
   claim every point: List<Int> {
     if @inputs.has(point) { @meets(point, result) == area.sides[field].has(point[field]) }

@@ -89,6 +89,29 @@ pub fn Space.intersection(self, region: Region) -> Space? {
   rest
 }
 
+pub fn Space.shared_with(self, other: Space) -> Space? {
+  require @sides.size == other.sides.size
+  claim every point: List<Int> {
+    (result is some(part) and part.has(point)) == (@has(point) and other.has(point))
+  }
+
+  var sides = List<Frozen<ValueSet>>()
+  for field, side in @sides {
+    invariant sides.size == field and every done in sides { done.spans.size > 0 }
+    invariant every done in 0..field {
+      every value: Int {
+        sides[done].has(value) == (@sides[done].has(value) and other.sides[done].has(value))
+      }
+    }
+
+    common = side.intersection(other.sides[field].value)
+    if common.is_empty() { return none }
+    sides.push(Frozen.of(common))
+  }
+
+  Space { sides }
+}
+
 // A quick test, which looks at each limit alone. So it passes a region whose limits contradict
 // each other.
 pub fn Space.may_overlap(self, region: Region) -> Bool {

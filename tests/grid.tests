@@ -1,0 +1,38 @@
+import rulegrid { Cell, Layout, Rule, RuleList, at_least, between, one_of }
+import ./shipping { rates }
+
+fn by_zone_and_weight() -> Layout {
+  Layout { across: ["zone"], down: ["kg"], fixed: [one_of("speed", ["standard"])] }
+}
+
+test "a grid has headings, and cells with their outcomes and sources" {
+  grid = rates().grid(by_zone_and_weight())
+  expect grid.columns.levels[0].map(heading => heading.label) == ["home", "EU", "world"]
+  expect grid.rows.levels[0].map(heading => heading.label) == ["1 to 2", "3 to 10", "11 to 30"]
+  expect grid.cell(0, 0) == Cell { content: :mixed, sources: [0, 1], has_gap: false }
+  expect grid.cells()[2] == [
+    Cell { content: :single(5), sources: [1], has_gap: false },
+    Cell { content: :single(30), sources: [4], has_gap: false },
+    Cell { content: :empty, sources: [], has_gap: true },
+  ]
+}
+
+test "a mixed cell opens into a grid of its own" {
+  fixed = rates().grid(by_zone_and_weight()).conditions(0, 0)
+  expect fixed == [one_of("zone", ["home"]), one_of("speed", ["standard"]), between("kg", 1, 2)]
+
+  inside = rates().grid(Layout { across: ["member"], fixed })
+  expect inside.cells()[0].map(cell => cell.content) == [:single(5), :single(0)]
+}
+
+test "a list with no fields has one cell" {
+  list = RuleList([], [Rule { name: "all", when: [], outcome: 1 }])
+  expect list.grid(Layout {}).cell(0, 0).content == :single(1)
+}
+
+test "a layout that makes no sense is refused" {
+  expect rates().grid(Layout { down: ["lb"] }) fails :unknown_field("lb")
+  expect rates().grid(Layout { across: ["kg"], down: ["kg"] }) fails :repeated_field("kg")
+  expect rates().grid(Layout { fixed: [at_least("kg", 31)] }) fails :nothing_to_show
+  expect rates().grid(Layout { keep_apart: [at_least("zone", 1)] }) fails :wrong_kind("zone")
+}
