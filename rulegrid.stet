@@ -3,10 +3,10 @@
 
 pub module
 
-part axes, cells, cuts, fields, grid, problems, rules, wording
+part axes, cells, cuts, fields, grid, overrides, problems, rules, wording
 
-import ./core/search { find_uncovered }
-import ./core/space { Limit, Region, Space, count_holding }
+import ./core/search { find_uncovered, is_covered, overlapping }
+import ./core/space { Limit, Region, Space, count_holding, in_any }
 import ./core/value_set { ValueSet }
 
 // The numbers from low to high, including both.

@@ -27,7 +27,16 @@ spec fn RuleList.decider(self, point: [Int]) -> Int? {
 }
 
 spec fn RuleList.outcome_at(self, point: [Int]) -> Outcome? {
-  if @decider(point) is some(at) { @rules[at].outcome } else { none }
+  first_outcome(@schema, @rules, point)
+}
+
+spec fn first_outcome<Outcome: Owned + Copy>(
+  schema: Schema,
+  rules: [Rule<Outcome>],
+  point: [Int],
+) -> Outcome? {
+  at = try rules.find_where(rule => schema.meets_all(point, rule.when))
+  rules[at].outcome
 }
 
 pub fn RuleList.new(take fields: List<Field>, take rules: List<Rule<Outcome>>) -> RuleList<Outcome>

@@ -1,14 +1,10 @@
 // The one hard question, which every other comes down to: does any point escape all of some
 // regions? It's as hard as SAT, and is answered much as a SAT solver would.
 
-import ./space { Region, Space }
+import ./space { Region, Space, in_any }
 
 pub spec fn is_covered(covers: [Frozen<Region>], point: [Int]) -> Bool {
   any cover in covers { cover.has(point) }
-}
-
-spec fn in_any(parts: [Space], point: [Int]) -> Bool {
-  any part in parts { part.has(point) }
 }
 
 // Returns a point of the space that no cover has, or none if there's no such point.
@@ -39,7 +35,7 @@ pub fn find_uncovered(whole: Space, covers: [Frozen<Region>]) -> List<Int>? {
   none
 }
 
-fn overlapping(part: Space, covers: [Frozen<Region>]) -> List<Frozen<Region>> {
+pub fn overlapping(part: Space, covers: [Frozen<Region>]) -> List<Frozen<Region>> {
   claim every point: List<Int> {
     if part.has(point) { is_covered(result, point) == is_covered(covers, point) }
   }

@@ -134,6 +134,10 @@ pub fn Space.is_within(self, limit: Limit) -> Bool {
   @sides[limit.field].is_within(limit.values)
 }
 
+pub spec fn in_any(parts: [Space], point: [Int]) -> Bool {
+  any part in parts { part.has(point) }
+}
+
 pub spec fn count_holding(parts: [Space], point: [Int]) -> Int {
   parts.count(part => part.has(point))
 }
