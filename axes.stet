@@ -13,6 +13,7 @@ pub data Heading {
 pub type Axis {
   // The headings of each field, outermost first. Those of one level are over each line once.
   pub readonly levels: List<List<Heading>>,
+  fields: List<Size>,
   lines: List<Space>,
 }
 
@@ -31,7 +32,7 @@ fn RuleList.axis_of(self, view: Space, fields: [Size], keep_apart: [Limit]) -> A
   }
 
   levels = List.filled_by(fields.size, level => @schema.headings_of(lines, fields[..=level]))
-  Axis { levels, lines }
+  Axis { levels, fields, lines }
 }
 
 fn RuleList.split_lines(self, lines: [Space], field: Size, keep_apart: [Limit]) -> List<Space> {

@@ -12,6 +12,7 @@ pub type Problem =
   | missing_value(Text)
   | out_of_range(Text, Int)
   | nothing_to_show
+  | outside_grid
   | in_rule(Int, Problem)
 
 Problem is Shown {
@@ -27,6 +28,7 @@ Problem is Shown {
       :missing_value(field) => "the input has no value for the field \"{field}\""
       :out_of_range(field, number) => "{number} is outside the range of the field \"{field}\""
       :nothing_to_show => "no input meets all of the fixed conditions"
+      :outside_grid => "the block has no cells, or goes outside the grid"
       :in_rule(at, problem) => "in the rule at position {at}, {problem}"
     }
   }

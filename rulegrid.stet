@@ -3,10 +3,10 @@
 
 pub module
 
-part axes, cells, cuts, fields, grid, overrides, problems, rules, wording
+part axes, cells, cuts, fields, grid, overrides, paint, problems, rules, wording
 
 import ./core/search { find_uncovered, is_covered, overlapping }
-import ./core/space { Limit, Region, Space, count_holding, in_any }
+import ./core/space { Limit, Region, Space, count_holding, in_any, joined_along }
 import ./core/value_set { ValueSet }
 
 // The numbers from low to high, including both.

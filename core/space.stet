@@ -165,3 +165,36 @@ pub fn Space.split(self, field: Size, cuts: [Int]) -> List<Space> {
   bands.push(rest)
   bands
 }
+
+// Joins each run of parts that only differ in one field.
+pub fn joined_along(parts: [Space], field: Size) -> List<Space> {
+  claim every point: List<Int> { in_any(result, point) == in_any(parts, point) }
+
+  var joined = List<Space>()
+  for at, part in parts {
+    invariant every point: List<Int> { in_any(joined, point) == in_any(parts[..at], point) }
+
+    if edit joined.last() is some(last) and last.joined_with(part, field) is some(both) {
+      last = both
+    } else {
+      joined.push(part)
+    }
+  }
+
+  joined
+}
+
+fn Space.joined_with(self, other: Space, field: Size) -> Space? {
+  require @sides.size == other.sides.size
+  claim if result is some(both) {
+    every point: List<Int> { both.has(point) == (@has(point) or other.has(point)) }
+  }
+
+  for at, side in @sides {
+    if at != field and side != other.sides[at] { return none }
+  }
+
+  var sides = @sides
+  sides[field] = Frozen.of(@sides[field].union(other.sides[field].value))
+  Space { sides }
+}

@@ -1,0 +1,91 @@
+// Turns a block of painted cells into a few rules.
+
+part of rulegrid
+
+// A heading's `lines` can be used for either side.
+pub data Block { rows: Span, columns: Span }
+
+pub fn one_cell(row: Int, column: Int) -> Block { block((row, column), (row, column)) }
+
+// The block between two opposite corners, in either order. Each is a row and a column.
+pub fn block(from: (Int, Int), to: (Int, Int)) -> Block {
+  Block {
+    rows: Span { low: min(from.0, to.0), high: max(from.0, to.0) },
+    columns: Span { low: min(from.1, to.1), high: max(from.1, to.1) },
+  }
+}
+
+spec fn Grid.is_in_block(self, cells: Block, point: [Int]) -> Bool {
+  any row in cells.rows.low..=cells.rows.high {
+    any column in cells.columns.low..=cells.columns.high { @stands_for(row, column, point) }
+  }
+}
+
+// Returns the list in which these cells have this outcome. New rules get the name. This grid
+// doesn't change, so make another from the new list, whose headings may be different.
+pub fn Grid.paint(self, cells: Block, outcome: Outcome, name: Str = "painted") -> Edit<Outcome>
+    fails Problem {
+  claim succeeds
+    == (0 <= cells.rows.low <= cells.rows.high < @rows.size()
+      and 0 <= cells.columns.low <= cells.columns.high < @columns.size())
+  claim if succeeds {
+    identical(result.list.schema, @list.schema) and @list.is_pruned_in(result)
+  }
+
+  claim if succeeds {
+    every point: List<Int> {
+      if @list.schema.inputs.has(point) {
+        result.list.outcome_at(point)
+          == if @is_in_block(cells, point) { some(outcome) } else { @list.outcome_at(point) }
+      }
+    }
+  }
+
+  areas = crossings(@rows.areas_of(cells.rows), @columns.areas_of(cells.columns))
+  @list.overridden(@list.needing_change(areas, outcome), outcome, name)
+}
+
+// Returns the inputs of some lines, as a few areas. Inner fields are joined first, so that outer
+// headings that are wholly painted can then be joined too.
+fn Axis.areas_of(self, lines: Span) -> List<Space> {
+  claim succeeds == (0 <= lines.low <= lines.high < @size())
+  claim if succeeds {
+    every point: List<Int> {
+      in_any(result, point) == any line in lines.low..=lines.high { @lines[line].has(point) }
+    }
+  }
+
+  if not (0 <= lines.low <= lines.high < @size()) { fail Problem.outside_grid }
+  var areas = copy @lines[lines.low..=lines.high]
+  for field in reverse @fields {
+    invariant every point: List<Int> {
+      in_any(areas, point) == in_any(@lines[lines.low..=lines.high], point)
+    }
+
+    areas = joined_along(areas, field)
+  }
+
+  areas
+}
+
+fn crossings(rows: [Space], columns: [Space]) -> List<Space> {
+  claim every point: List<Int> {
+    in_any(result, point) == (in_any(rows, point) and in_any(columns, point))
+  }
+
+  rows.flat_map(row => columns.map(column => crossing(row, column)))
+}
+
+// Leaves out the areas that have the outcome already.
+fn RuleList.needing_change(self, areas: [Space], outcome: Outcome) -> List<Space> {
+  proved require every area in areas { area.is_part_of(@schema.inputs) }
+  claim every point: List<Int> {
+    if in_any(result, point) { in_any(areas, point) }
+  }
+
+  claim every point: List<Int> {
+    if in_any(areas, point) { in_any(result, point) or @outcome_at(point) == outcome }
+  }
+
+  areas.filter(area => @cell_of(area).content != :single(outcome))
+}

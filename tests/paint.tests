@@ -1,0 +1,105 @@
+import random
+import rulegrid {
+  Block, Layout, Rule, RuleList, Span, at_least, at_most, between, block, exactly, number_field,
+  one_cell, one_of,
+}
+import ./model { all_inputs, decider, headings_over, meets, outcome_of }
+import ./shipping { rates }
+
+test "a block becomes one rule, which keeps to the fixed values" {
+  grid =
+    rates().grid(Layout { across: ["zone"], down: ["kg"], fixed: [one_of("speed", ["standard"])] })
+  edited = grid.paint(block((2, 2), (1, 1)), 20, "sale")
+  when =
+    [one_of("zone", ["EU", "world"]), one_of("speed", ["standard"]), between("kg", 3, 30)].list()
+  expect edited.list.rules[0] == Rule { name: "sale", when, outcome: 20 }
+  expect edited.list.rules[1..] == rates().rules
+}
+
+test "a whole grid becomes one rule, however ragged its headings are" {
+  grid = rates().grid(Layout { across: ["speed"], down: ["zone", "member", "kg"] })
+  edited = grid.paint(block((0, 0), (grid.rows.size() - 1, grid.columns.size() - 1)), 7)
+  expect edited.list.rules == [Rule { name: "painted", when: [], outcome: 7 }]
+  expect edited.removed == [0, 1, 2, 3, 4]
+}
+
+test "painting a cell with its own outcome changes no rule" {
+  expect rates()
+      .grid(Layout { across: ["zone"], down: ["kg"] })
+      .paint(one_cell(2, 1), 30).list.rules
+    == rates().rules
+}
+
+test "painting a cell again and again doesn't pile up rules" {
+  var list = rates()
+  for price in 40..50 {
+    list = list.grid(Layout { across: ["zone"], down: ["kg"] }).paint(one_cell(2, 2), price).list
+  }
+
+  expect list.rules.size == rates().rules.size + 1
+}
+
+test "a block that isn't on the grid is refused" {
+  grid = rates().grid(Layout { across: ["zone"] })
+  expect grid.paint(
+    each(one_cell(-1, 0), one_cell(1, 0), block((0, 0), (0, 3))),
+    1,
+  ) fails :outside_grid
+  expect grid.paint(
+    Block { rows: Span { low: 0, high: 0 }, columns: Span { low: 1, high: 0 } },
+    1,
+  ) fails :outside_grid
+}
+
+test "a list can be painted from nothing, out to the ends of Int" {
+  (least, most) = (Int.min_value(), Int.max_value())
+  grid = RuleList<Text>.new([number_field("n")], [])
+    .grid(Layout { down: ["n"], keep_apart: [at_most("n", least), at_least("n", most)] })
+  for row, expected in [
+    exactly("n", least),
+    between("n", least + 1, most - 1),
+    exactly("n", most),
+  ] {
+    expect grid.paint(one_cell(row, 0), "yes").list.rules[0].when == [expected]
+  }
+}
+
+test "each of a run of edits changes its own inputs, and removes the rules that it kills" (
+  seed: u64,
+) {
+  var rng = random.new(seed)
+  var list = RuleList(model.fields(), model.random_rules(edit rng))
+  inputs = all_inputs()
+  for _ in 0..4 {
+    layout = model.random_layout(edit rng)
+    if not inputs.any(input => meets(input, layout.fixed)) { continue }
+    grid = list.grid(layout)
+    (height, width) = (grid.rows.size(), grid.columns.size())
+    cells = block((rng.below(height), rng.below(width)), (rng.below(height), rng.below(width)))
+    outcome = rng.below(3)
+    edited = grid.paint(cells, outcome)
+    (before, after) = (list.rules, edited.list.rules)
+
+    rows = List.filled_by(height, row => headings_over(grid.rows, row))
+    columns = List.filled_by(width, column => headings_over(grid.columns, column))
+    for input in inputs {
+      is_painted = meets(input, layout.fixed)
+        and rows[cells.rows.low..=cells.rows.high].any(row => meets(input, row))
+        and columns[cells.columns.low..=cells.columns.high].any(column => meets(input, column))
+      expect outcome_of(after, input)
+        == if is_painted { some(outcome) } else { outcome_of(before, input) }
+    }
+
+    live_before = inputs.filter_map(input => decider(before, input))
+    live_after = inputs.filter_map(input => decider(after, input))
+    kept = List.filled_by(before.size, at => at).filter(at => not edited.removed.has(at))
+    expect after[edited.added..] == kept.map(at => before[at])
+    expect edited.removed.is_sorted() and edited.removed.all(at => live_before.has(at))
+    for at in 0..edited.added { expect live_after.has(at) }
+    for at, was_at in kept {
+      expect live_after.has(edited.added + at) == live_before.has(was_at)
+    }
+
+    list = edited.list
+  }
+}
