@@ -3,8 +3,9 @@
 
 pub module
 
-part axes, cells, cuts, fields, grid, overrides, paint, problems, rules, wording
+part axes, cells, chart, cuts, fields, grid, overrides, paint, problems, rules, wording
 
+import unicode
 import ./core/search { find_uncovered, is_covered, overlapping }
 import ./core/space { Limit, Region, Space, count_holding, in_any, joined_along }
 import ./core/value_set { ValueSet }

@@ -36,3 +36,12 @@ test "a layout that makes no sense is refused" {
   expect rates().grid(Layout { fixed: [at_least("kg", 31)] }) fails :nothing_to_show
   expect rates().grid(Layout { keep_apart: [at_least("zone", 1)] }) fails :wrong_kind("zone")
 }
+
+test "a chart may have no fields on one side, or on either" {
+  fixed = [between("kg", 11, 30)].list()
+  expect rates().grid(Layout { across: ["zone"], fixed }).chart(price => "{price}")
+    == "zone:  home  EU  world\n       5     30  (empty)\n"
+  expect rates().grid(Layout { down: ["zone"], fixed }).chart(price => "{price}")
+    == "zone\nhome   5\nEU     30\nworld  (empty)\n"
+  expect rates().grid(Layout { fixed }).chart(price => "{price}") == "  (mixed)\n"
+}

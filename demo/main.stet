@@ -1,0 +1,57 @@
+// Shows some shipping rules as a rate chart, paints a block of its cells, and shows what changed.
+
+import rulegrid {
+  Layout, Rule, RuleList, at_least, at_most, block, choice_field, number_field, one_of,
+}
+
+fn shipping_rates() -> RuleList<Int> {
+  RuleList(
+    [
+      choice_field("zone", ["home", "EU", "world"]),
+      choice_field("speed", ["standard", "express"]),
+      number_field("kg", 1, 30),
+      choice_field("member", ["no", "yes"]),
+      choice_field("season", ["usual", "peak"]),
+    ],
+    [
+      Rule { name: "peak", when: [one_of("season", ["peak"]), at_least("kg", 21)], outcome: 90 },
+      Rule {
+        name: "members",
+        when: [one_of("member", ["yes"]), one_of("zone", ["home"]), at_most("kg", 2)],
+        outcome: 0,
+      },
+      Rule { name: "home", when: [one_of("zone", ["home"])], outcome: 5 },
+      Rule {
+        name: "express",
+        when: [one_of("speed", ["express"]), at_most("kg", 10)],
+        outcome: 25,
+      },
+      Rule { name: "light", when: [at_most("kg", 10)], outcome: 12 },
+      Rule { name: "heavy EU", when: [one_of("zone", ["EU"])], outcome: 30 },
+    ],
+  )
+}
+
+fn dollars(price: Int) -> Text { "${price}" }
+
+fn main() {
+  rates = shipping_rates()
+
+  // This leaves out "member", so the cell where that matters is mixed.
+  layout = Layout { across: ["zone", "speed"], down: ["kg"], fixed: [one_of("season", ["usual"])] }
+  Console.print(rates.grid(layout).chart(dollars))
+
+  // The block is the parcels over 10 kg that go abroad, apart from those at the peak rate.
+  all_year = Layout { across: ["zone", "speed"], down: ["kg", "season"] }
+  grid = rates.grid(all_year)
+  Console.print(grid.chart(dollars))
+
+  edited = grid.paint(block((2, 1), (3, 4)), 45, "heavy abroad")
+  for rule in edited.list.rules[..edited.added] {
+    when = rule.when.map(condition => "{condition}").join("; ")
+    Console.print("Added {rule.name}: {dollars(rule.outcome)} for {when}")
+  }
+
+  for at in edited.removed { Console.print("Removed {rates.rules[at].name}") }
+  Console.print("\n{edited.list.grid(all_year).chart(dollars)}")
+}
