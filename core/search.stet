@@ -18,7 +18,7 @@ pub fn find_uncovered(whole: Space, covers: [Frozen<Region>]) -> List<Int>? {
   }
 
   nearby = overlapping(whole, covers)
-  var pending: List<Space> = [whole]
+  var pending: List<Space> = [whole], finishes = List.filled(nearby.size, 0)
   while pending.pop() is some(part) {
     invariant every point: List<Int> {
       if in_any(pending, point) { whole.has(point) }
@@ -28,8 +28,10 @@ pub fn find_uncovered(whole: Space, covers: [Frozen<Region>]) -> List<Int>? {
       if whole.has(point) { in_any(pending, point) or is_covered(nearby, point) }
     }
 
-    at = best_cover(part, nearby) else return part.corner()
+    at = best_cover(part, nearby, finishes) else return part.corner()
+    waiting = pending.size
     push_remainder(edit pending, part, nearby[at].value)
+    if pending.size == waiting { finishes[at] += 1 }
   }
 
   none
@@ -43,14 +45,16 @@ pub fn overlapping(part: Space, covers: [Frozen<Region>]) -> List<Frozen<Region>
   covers.filter(cover => part.may_overlap(cover.value))
 }
 
-// Picks the overlapping cover that leaves the fewest pieces when it's taken away. Any would give
-// the right answer, but this is what keeps the search short.
-fn best_cover(part: Space, covers: [Frozen<Region>]) -> Int? {
+// Picks an overlapping cover to take away. Any would give the right answer, but the choice is what
+// keeps the search short. One that leaves a single piece adds no work. Otherwise it favors those
+// that leave few pieces and have often finished a part off, or it would try every combination of
+// covers that have nothing to do with why the space is covered.
+fn best_cover(part: Space, covers: [Frozen<Region>], finishes: [Int]) -> Int? {
   claim if result is none {
     every point: List<Int> { not (part.has(point) and is_covered(covers, point)) }
   }
 
-  var best: Int? = none, fewest = 0
+  var best: Int? = none, lowest = 0.0
   for at, cover in covers {
     invariant if best is none {
       every point: List<Int> { not (part.has(point) and is_covered(covers[..at], point)) }
@@ -59,9 +63,10 @@ fn best_cover(part: Space, covers: [Frozen<Region>]) -> Int? {
     if not part.may_overlap(cover.value) { continue }
     pieces = cover.limits.count(limit => not part.is_within(limit))
     if pieces == 0 { return at }
-    if best is none or pieces < fewest {
+    score = F64(pieces - 1) / F64(finishes[at] + 1)
+    if best is none or score < lowest {
       best = at
-      fewest = pieces
+      lowest = score
     }
   }
 

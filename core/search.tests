@@ -36,3 +36,12 @@ test "the one point that's left of 2^200 is found" {
   covers = List.filled_by(200, field => cover([(field, 0, 0)]))
   expect find_uncovered(cube(200, 1), covers) == List.filled(200, 1)
 }
+
+test "covers that don't matter aren't tried in every combination" {
+  bystanders = List.filled_by(50, at => cover([(3 + 2 * at, 0, 0), (4 + 2 * at, 0, 0)]))
+  corners = List.filled_by(
+    8,
+    at => cover(List.filled_by(3, field => (field, (at >> field) & 1, (at >> field) & 1))),
+  )
+  expect find_uncovered(cube(103, 1), bystanders + corners) is none
+}
