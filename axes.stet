@@ -56,7 +56,7 @@ fn Schema.headings_of(self, lines: [Space], fields: [Size]) -> List<Heading> {
   var headings = List<Heading>(), first = 0
   for run in lines.chunks_by(line => fields.map(outer => line.sides[outer].spans)) {
     condition = @condition_on(field, run[0])
-    label = if @is_limited(field, run[0]) { "{condition.allowed}" } else { "any" }
+    label = if @is_limited(field, run[0]) { condition.allowed.label() } else { "any" }
     headings.push(Heading {
       condition,
       label,

@@ -58,20 +58,18 @@ fn Field.allowing(self, codes: ValueSet) -> Allowed {
   :one_of(chosen)
 }
 
-Allowed is Shown {
-  fn text(self) -> Text {
-    match self {
-      :ranges([]) | :one_of([]) => "nothing"
-      :none_of([]) => "any"
-      :ranges(spans) => spans.map(span_label).join(", ")
-      :one_of(choices) => choices.join(", ")
-      :none_of(choices) => "any but {choices.join(", ")}"
-    }
-  }
-}
+// In English, as in "kg: 3 to 10". These types aren't Shown, since callers then couldn't save them
+// as JSON.
+pub fn Condition.label(self) -> Text { "{@field}: {@allowed.label()}" }
 
-Condition is Shown {
-  fn text(self) -> Text { "{@field}: {@allowed}" }
+pub fn Allowed.label(self) -> Text {
+  match self {
+    :ranges([]) | :one_of([]) => "nothing"
+    :none_of([]) => "any"
+    :ranges(spans) => spans.map(span_label).join(", ")
+    :one_of(choices) => choices.join(", ")
+    :none_of(choices) => "any but {choices.join(", ")}"
+  }
 }
 
 fn span_label(span: Span) -> Text {

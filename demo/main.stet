@@ -48,7 +48,7 @@ fn main() {
 
   edited = grid.paint(block((2, 1), (3, 4)), 45, "heavy abroad")
   for rule in edited.list.rules[..edited.added] {
-    when = rule.when.map(condition => "{condition}").join("; ")
+    when = rule.when.map(condition => condition.label()).join("; ")
     Console.print("Added {rule.name}: {dollars(rule.outcome)} for {when}")
   }
 
