@@ -13,3 +13,13 @@
 4. Painting removes the rules that it leaves with nothing to decide. My other rules stay as I wrote them, in their order.
 5. Every input that has the fixed values is in exactly one cell.
 6. Neighbors under one heading are apart only if they disagree, or if I asked to keep them apart.
+
+## Other rules that a user would notice
+- An inner field is cut afresh under each outer heading, and reads "any" where it doesn't matter.
+- Choices keep the order that their field gives them, and only neighbors in that order merge.
+- A field may be fixed and also go across or down, which narrows its headings. It may not go across or down twice.
+- Fixed conditions that no input meets are refused. A rule that no input meets is accepted, and so is a condition that goes past its field's range, but a range that ends before it starts is refused.
+- An input needs a value in range for every field, and its other entries are ignored.
+- A painted block becomes one rule, or several if it takes only part of an outer heading. Any of those that would change no outcome is left out.
+- Painting always gives an outcome, so it can't make a cell empty. To have a "no rate" that can be painted, make it a case of the outcome's type.
+- A painted rule names only the fields that it limits, with ranges that stop at the field's own ends.
