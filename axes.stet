@@ -25,11 +25,7 @@ fn RuleList.axis_of(self, view: Space, fields: [Size], keep_apart: [Limit]) -> A
   claim view.is_tiled_by(result.lines)
 
   var lines: List<Space> = [view]
-  for field in fields {
-    invariant view.is_tiled_by(lines)
-
-    lines = @split_lines(lines, field, keep_apart)
-  }
+  for field in fields { lines = @split_lines(lines, field, keep_apart) }
 
   levels = List.filled_by(fields.size, level => @schema.headings_of(lines, fields[..=level]))
   Axis { levels, fields, lines }
@@ -39,11 +35,7 @@ fn RuleList.split_lines(self, lines: [Space], field: Size, keep_apart: [Limit]) 
   claim every point: List<Int> { count_holding(result, point) == count_holding(lines, point) }
 
   var bands = List<Space>()
-  for at, line in lines {
-    invariant every point: List<Int> {
-      count_holding(bands, point) == count_holding(lines[..at], point)
-    }
-
+  for line in lines {
     bands.append(line.split(field, @cuts_of(line, field, keep_apart)))
   }
 

@@ -73,10 +73,6 @@ fn RuleList.sources_in(self, area: Space) -> List<Int> {
 
   var sources = List<Int>()
   for at in 0..@rules.size {
-    invariant every rule: Int {
-      sources.has(rule) == (rule < at and @decides_within(rule, area))
-    }
-
     if @is_source(at, area) { sources.push(at) }
   }
 

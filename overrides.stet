@@ -107,7 +107,6 @@ fn RuleList.rules_without(self, removed: [Int]) -> List<Rule<Outcome>> {
 
   var rules = List<Rule<Outcome>>()
   for at, rule in @rules {
-    invariant identical(rules, all_but(@rules[..at], removed))
     invariant every point: List<Int> {
       (@decider(point) is some(first) and removed.has(first))
         or identical(

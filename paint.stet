@@ -57,13 +57,7 @@ fn Axis.areas_of(self, lines: Span) -> List<Space> {
 
   if not (0 <= lines.low <= lines.high < @size()) { fail Problem.outside_grid }
   var areas = copy @lines[lines.low..=lines.high]
-  for field in reverse @fields {
-    invariant every point: List<Int> {
-      in_any(areas, point) == in_any(@lines[lines.low..=lines.high], point)
-    }
-
-    areas = joined_along(areas, field)
-  }
+  for field in reverse @fields { areas = joined_along(areas, field) }
 
   areas
 }

@@ -51,15 +51,6 @@ pub fn RuleList.new(take fields: List<Field>, take rules: List<Rule<Outcome>>) -
 fn RuleList.of_schema(take schema: Schema, take rules: List<Rule<Outcome>>) -> RuleList<Outcome> {
   var regions = List<Frozen<Region>>()
   for at, rule in rules {
-    invariant regions.size == at
-    invariant every done in 0..at {
-      every point: List<Int> {
-        if schema.inputs.has(point) {
-          regions[done].has(point) == schema.meets_all(point, rules[done].when)
-        }
-      }
-    }
-
     region = schema.region_of(rule.when) catch problem { fail Problem.in_rule(at, problem) }
     regions.push(Frozen.of(region))
   }

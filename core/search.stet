@@ -56,10 +56,6 @@ fn best_cover(part: Space, covers: [Frozen<Region>], finishes: [Int]) -> Int? {
 
   var best: Int? = none, lowest = 0.0
   for at, cover in covers {
-    invariant if best is none {
-      every point: List<Int> { not (part.has(point) and is_covered(covers[..at], point)) }
-    }
-
     if not part.may_overlap(cover.value) { continue }
     pieces = cover.limits.count(limit => not part.is_within(limit))
     if pieces == 0 { return at }

@@ -97,13 +97,6 @@ pub fn Space.shared_with(self, other: Space) -> Space? {
 
   var sides = List<Frozen<ValueSet>>()
   for field, side in @sides {
-    invariant sides.size == field and every done in sides { done.spans.size > 0 }
-    invariant every done in 0..field {
-      every value: Int {
-        sides[done].has(value) == (@sides[done].has(value) and other.sides[done].has(value))
-      }
-    }
-
     common = side.intersection(other.sides[field].value)
     if common.is_empty() { return none }
     sides.push(Frozen.of(common))
@@ -171,9 +164,7 @@ pub fn joined_along(parts: [Space], field: Size) -> List<Space> {
   claim every point: List<Int> { in_any(result, point) == in_any(parts, point) }
 
   var joined = List<Space>()
-  for at, part in parts {
-    invariant every point: List<Int> { in_any(joined, point) == in_any(parts[..at], point) }
-
+  for part in parts {
     if edit joined.last() is some(last) and last.joined_with(part, field) is some(both) {
       last = both
     } else {

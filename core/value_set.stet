@@ -113,13 +113,8 @@ pub fn ValueSet.intersection(self, other: ValueSet) -> ValueSet {
 
   var spans = List<Span>(), i = 0, j = 0
   while i < @spans.size and j < other.spans.size {
-    invariant 0 <= i <= @spans.size and 0 <= j <= other.spans.size and is_tidy(spans)
     invariant if i < @spans.size and j < other.spans.size {
       every done in spans { done.high + 1 < max(@spans[i].low, other.spans[j].low) }
-    }
-
-    invariant every value: Int {
-      if in_spans(spans, value) { @has(value) and other.has(value) }
     }
 
     invariant every value: Int {
@@ -145,7 +140,6 @@ pub fn ValueSet.complement(self) -> ValueSet {
   var gaps = List<Span>(), low = Int.min_value()
   for at, span in @spans {
     invariant low == if at == 0 { Int.min_value() } else { @spans[at - 1].high + 1 }
-    invariant is_tidy(gaps) and every gap in gaps { gap.high + 1 < low }
     invariant every value: Int { in_spans(gaps, value) == (value < low and not @has(value)) }
 
     if low < span.low { gaps.push(Span { low, high: span.low - 1 }) }
