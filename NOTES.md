@@ -4,6 +4,7 @@
 - **Which of several matching rules wins?** The spec only says "ordered". Here the first one does.
 - **When do two rows "agree"?** Here, when moving an input from one to the other never changes its outcome. So rows that get the same outcomes from different rules merge, and two rows that both read "mixed" stay apart if they're mixed in different ways.
 - **What is a cell where some inputs get one outcome and the rest get none?** Here it's mixed. Empty means that no input gets an outcome.
+- **When are two outcomes the same, if one holds a NaN?** Here, when they're `==` or come from one rule. So NaNs from two rules make a cell mixed and keep rows apart, and painting NaN over NaN counts as a change. Code can only compare a caller's outcomes by `==`, and taking all that hold a NaN for one would show one carrier's quote for another's. 0.0 and -0.0 are the same.
 - **What is a "newly dead" rule?** Here, one that decided some input before the edit and decides none after it. A rule that was dead already stays, and so does one that only repeats what a later rule would say.
 
 ## Rules that must always hold

@@ -18,15 +18,13 @@ pub data Cell<Outcome: Owned> {
 spec fn RuleList.is_true_content(self, content: Content<Outcome>, area: Space) -> Bool {
   match content {
     :single(outcome) => every point: List<Int> {
-      if area.has(point) { @outcome_at(point) == outcome }
+      if area.has(point) { @gives(point, outcome) }
     }
     :empty => every point: List<Int> {
       if area.has(point) { @outcome_at(point) is none }
     }
     :mixed => any a: List<Int> {
-      any b: List<Int> {
-        area.has(a) and area.has(b) and @outcome_at(a) != @outcome_at(b)
-      }
+      any b: List<Int> { area.has(a) and area.has(b) and not @treats_alike(a, b) }
     }
   }
 }
@@ -38,6 +36,7 @@ spec fn RuleList.decides_within(self, rule: Int?, area: Space) -> Bool {
 
 spec fn RuleList.is_true_cell(self, cell: Cell<Outcome>, area: Space) -> Bool {
   @is_true_content(cell.content, area)
+    and is_rising(cell.sources)
     and cell.has_gap == @decides_within(none, area)
     and every rule: Int { cell.sources.has(rule) == @decides_within(rule, area) }
 }
@@ -60,7 +59,9 @@ fn RuleList.cell_of(self, area: Space) -> Cell<Outcome> {
 fn RuleList.content_of(self, sources: [Int], has_gap: Bool) -> Content<Outcome> {
   first = sources.first() else return :empty
   outcome = @rules[first].outcome
-  if has_gap or sources.any(rule => @rules[rule].outcome != outcome) {
+
+  // The first isn't compared with itself, since a NaN would differ.
+  if has_gap or sources[1..].any(rule => @rules[rule].outcome != outcome) {
     :mixed
   } else {
     :single(outcome)
@@ -69,6 +70,7 @@ fn RuleList.content_of(self, sources: [Int], has_gap: Bool) -> Content<Outcome> 
 
 fn RuleList.sources_in(self, area: Space) -> List<Int> {
   proved require area.is_part_of(@schema.inputs)
+  claim is_rising(result)
   claim every rule: Int { result.has(rule) == @decides_within(rule, area) }
 
   var sources = List<Int>()

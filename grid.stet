@@ -69,7 +69,7 @@ pub fn Grid.cell(self, row: Int, column: Int) -> Cell<Outcome> {
   // Nobody reads one outcome off the grid and is given another.
   claim if result.content is :single(outcome) {
     every point: List<Int> {
-      if @stands_for(row, column, point) { @list.outcome_at(point) == outcome }
+      if @stands_for(row, column, point) { @list.gives(point, outcome) }
     }
   }
 

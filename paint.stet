@@ -35,8 +35,11 @@ pub fn Grid.paint(self, cells: Block, outcome: Outcome, name: Str = "painted") -
   claim if succeeds {
     every point: List<Int> {
       if @list.schema.inputs.has(point) {
-        result.list.outcome_at(point)
-          == if @is_in_block(cells, point) { some(outcome) } else { @list.outcome_at(point) }
+        if @is_in_block(cells, point) {
+          result.list.gives(point, outcome)
+        } else {
+          identical(result.list.outcome_at(point), @list.outcome_at(point))
+        }
       }
     }
   }

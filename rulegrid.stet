@@ -8,7 +8,7 @@ part axes, cells, chart, cuts, fields, grid, overrides, paint, problems, rules, 
 import unicode
 import ./core/search { find_uncovered, is_covered, overlapping }
 import ./core/space { Limit, Region, Space, count_holding, in_any, joined_along }
-import ./core/value_set { ValueSet }
+import ./core/value_set { ValueSet, is_rising }
 
 // The numbers from low to high, including both.
 pub type Span = value_set.Span

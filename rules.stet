@@ -39,6 +39,16 @@ spec fn first_outcome<Outcome: Owned + Copy>(
   rules[at].outcome
 }
 
+// A NaN isn't `==` to itself, and nor is an outcome that holds one.
+spec fn RuleList.gives(self, point: [Int], outcome: Outcome) -> Bool {
+  @outcome_at(point) is some(given) and (given == outcome or identical(given, outcome))
+}
+
+// Two inputs get equal outcomes, or none, or are decided by one rule, whose outcome may be a NaN.
+spec fn RuleList.treats_alike(self, a: [Int], b: [Int]) -> Bool {
+  @outcome_at(a) == @outcome_at(b) or @decider(a) == @decider(b)
+}
+
 pub fn RuleList.new(take fields: List<Field>, take rules: List<Rule<Outcome>>) -> RuleList<Outcome>
     fails Problem {
   claim if succeeds {

@@ -15,6 +15,12 @@ spec fn is_tidy(spans: [Span]) -> Bool {
   }
 }
 
+pub spec fn is_rising(numbers: [Int]) -> Bool {
+  every j in 0..numbers.size {
+    every i in 0..j { numbers[i] < numbers[j] }
+  }
+}
+
 pub spec fn in_spans(spans: [Span], value: Int) -> Bool {
   any span in spans { span.has(value) }
 }

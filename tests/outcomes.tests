@@ -1,0 +1,53 @@
+// Outcomes whose `==` is odd: a NaN isn't equal to itself, and nor is a record that holds one.
+
+import rulegrid { Layout, Rule, RuleList, at_most, number_field, one_cell }
+
+data Quote { carrier: Text, price: F64 }
+
+fn nan() -> F64 { 0.0 / 0.0 }
+
+// One rule gives 1 to 10 kg the first outcome, and another gives 11 to 30 kg the second.
+fn by_weight<Outcome: Owned + Copy + Equal>(light: Outcome, heavy: Outcome) -> RuleList<Outcome> {
+  RuleList(
+    [number_field("kg", 1, 30)],
+    [
+      Rule { name: "light", when: [at_most("kg", 10)], outcome: light },
+      Rule { name: "heavy", when: [], outcome: heavy },
+    ],
+  )
+}
+
+test "a cell whose inputs all get NaN from one rule shows NaN" {
+  grid = by_weight(nan(), 2.5).grid(Layout { down: ["kg"] })
+  expect grid.chart(price => "{price}") == "kg\n1 to 10   NaN\n11 to 30  2.5\n"
+}
+
+test "different outcomes that both hold a NaN are never taken for one" {
+  list = by_weight(Quote { carrier: "post", price: nan() }, Quote { carrier: "van", price: nan() })
+  expect list.grid(Layout {}).cell(0, 0).content is :mixed
+
+  grid = list.grid(Layout { down: ["kg"] })
+  expect grid.chart(quote => quote.carrier) == "kg\n1 to 10   post\n11 to 30  van\n"
+  expect grid.paint(one_cell(0, 0), Quote { carrier: "bike", price: nan() }).added == 1
+}
+
+test "NaNs from different rules count as different outcomes" {
+  list = by_weight(nan(), nan())
+  expect list.grid(Layout {}).cell(0, 0).content is :mixed
+  expect list.grid(Layout { down: ["kg"] }).rows.size() == 2
+}
+
+test "a cell can be painted with NaN, again and again, without piling up rules" {
+  var list = by_weight(1.5, 2.5)
+  layout = Layout { down: ["kg"] }
+  for _ in 0..3 { list = list.grid(layout).paint(one_cell(1, 0), nan()).list }
+
+  expect list.grid(layout).chart(price => "{price}") == "kg\n1 to 10   1.5\n11 to 30  NaN\n"
+  expect list.rules.size == 2
+}
+
+test "zero and negative zero are one outcome" {
+  grid = by_weight(0.0, -0.0).grid(Layout { down: ["kg"] })
+  expect grid.rows.size() == 1 and grid.cell(0, 0).content == :single(0.0)
+  expect grid.paint(one_cell(0, 0), -0.0).added == 0
+}
