@@ -88,7 +88,38 @@ spec fn Schema.meets_all(self, point: [Int], conditions: [Condition]) -> Bool {
   every condition in conditions { @meets(point, condition) }
 }
 
+spec fn Field.is_valid(self) -> Bool {
+  match @domain {
+    :numbers(span) => span.low <= span.high
+    :choices(choices) => choices.size > 0 and are_distinct(choices)
+  }
+}
+
+spec fn are_valid_fields(fields: [Field]) -> Bool {
+  are_distinct(fields.map(field => field.name)) and every field in fields { field.is_valid() }
+}
+
+// A range may go past the field's own, but a choice has to be one of the field's.
+spec fn Field.accepts(self, allowed: Allowed) -> Bool {
+  match allowed {
+    :ranges(spans) => @domain is :numbers(_) and every span in spans { span.low <= span.high }
+    :one_of(named) | :none_of(named) => @domain is :choices(choices)
+      and every choice in named { choices.has(choice) }
+  }
+}
+
+spec fn Condition.fits(self, fields: [Field]) -> Bool {
+  any field in fields { field.name == @field and field.accepts(@allowed) }
+}
+
+spec fn all_fit(conditions: [Condition], fields: [Field]) -> Bool {
+  every condition in conditions { condition.fits(fields) }
+}
+
 fn Schema.new(take fields: List<Field>) -> Schema {
+  claim succeeds == are_valid_fields(old fields)
+  claim if succeeds { result.fields == old fields }
+
   if repeated(fields.map(field => field.name)) is some(name) { fail Problem.repeated_field(name) }
   inputs = Space(fields.map(field => field.all_codes()))
   Schema { fields, inputs }
@@ -109,6 +140,7 @@ fn repeated(names: [Text]) -> Text? {
 }
 
 fn Field.all_codes(self) -> ValueSet {
+  claim succeeds == @is_valid()
   claim if succeeds { @has_distinct_choices() }
   claim if succeeds {
     every code: Int { result.has(code) == (@value_of(code) is not none) }
@@ -131,6 +163,7 @@ fn Schema.position_of(self, name: Str) -> Size {
 }
 
 fn Schema.region_of(self, conditions: [Condition]) -> Region {
+  claim succeeds == all_fit(conditions, @fields)
   claim if succeeds {
     every point: List<Int> {
       if @inputs.has(point) { result.has(point) == @meets_all(point, conditions) }
@@ -141,6 +174,7 @@ fn Schema.region_of(self, conditions: [Condition]) -> Region {
 }
 
 fn Schema.limit_of(self, condition: Condition) -> Limit {
+  claim succeeds == condition.fits(@fields)
   claim if succeeds {
     every point: List<Int> {
       if @inputs.has(point) { result.has(point) == @meets(point, condition) }
@@ -153,6 +187,7 @@ fn Schema.limit_of(self, condition: Condition) -> Limit {
 
 fn Field.codes_of(self, allowed: Allowed) -> ValueSet {
   proved require @has_distinct_choices()
+  claim succeeds == @accepts(allowed)
   claim if succeeds {
     every code: Int {
       if @value_of(code) is some(value) { result.has(code) == allowed.has(value) }

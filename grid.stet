@@ -30,7 +30,19 @@ spec fn Grid.stands_for(self, row: Int, column: Int, point: [Int]) -> Bool {
     and @columns.lines[column].has(point)
 }
 
+spec fn Schema.can_show(self, layout: Layout) -> Bool {
+  names = layout.across + layout.down
+  are_distinct(names)
+    and (every name in names {
+      any field in @fields { field.name == name }
+    })
+    and all_fit(layout.keep_apart, @fields)
+    and all_fit(layout.fixed, @fields)
+    and any point: List<Int> { @inputs.has(point) and @meets_all(point, layout.fixed) }
+}
+
 pub fn RuleList.grid(self, layout: Layout) -> Grid<Outcome> fails Problem {
+  claim succeeds == @schema.can_show(layout)
   claim if succeeds { identical(result.list, self) }
 
   // An input with the fixed values is in one row and one column, and any other is in none.
@@ -52,6 +64,7 @@ pub fn RuleList.grid(self, layout: Layout) -> Grid<Outcome> fails Problem {
   keep_apart = layout.keep_apart.map(condition => @schema.limit_of(condition))
   view =
     @schema.inputs.intersection(@schema.region_of(layout.fixed)) else fail Problem.nothing_to_show
+  proof space.has_a_point(view)
 
   Grid {
     list: self,

@@ -51,6 +51,8 @@ spec fn RuleList.treats_alike(self, a: [Int], b: [Int]) -> Bool {
 
 pub fn RuleList.new(take fields: List<Field>, take rules: List<Rule<Outcome>>) -> RuleList<Outcome>
     fails Problem {
+  claim succeeds
+    == (are_valid_fields(old fields) and every rule in old rules { all_fit(rule.when, old fields) })
   claim if succeeds {
     identical(result.rules, old rules) and result.fields() == old fields
   }

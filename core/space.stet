@@ -50,6 +50,12 @@ pub fn Space.corner(self) -> List<Int> {
   @sides.map(side => side.spans[0].low)
 }
 
+pub proof fn has_a_point(space: Space) {
+  claim any point: List<Int> { space.has(point) }
+
+  prove space.has(space.corner())
+}
+
 // Returns the part that's within the limit, or none if there's no such part.
 pub fn Space.inside(take self, limit: Limit) -> Space? {
   claim every point: List<Int> {
