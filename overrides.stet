@@ -36,6 +36,19 @@ spec fn all_but<Item: Exact>(items: [Item], removed: [Int]) -> [Item] {
   if removed.has(items.size - 1) { earlier } else { earlier + [last] }
 }
 
+// The rule gives the outcome to the area's inputs, and matches no others.
+spec fn RuleList.is_patch(
+  self,
+  rule: Rule<Outcome>,
+  area: Space,
+  outcome: Outcome,
+  name: Str,
+) -> Bool {
+  rule.name == name and identical(rule.outcome, outcome) and every point: List<Int> {
+    if @schema.inputs.has(point) { @schema.meets_all(point, rule.when) == area.has(point) }
+  }
+}
+
 fn RuleList.overridden(self, areas: [Space], outcome: Outcome, name: Str) -> Edit<Outcome> {
   claim identical(result.list.schema, @schema)
   claim every point: List<Int> {
@@ -48,6 +61,8 @@ fn RuleList.overridden(self, areas: [Space], outcome: Outcome, name: Str) -> Edi
   }
 
   claim @is_pruned_in(result)
+  claim result.added == areas.size
+  claim every at, area in areas { @is_patch(result.list.rules[at], area, outcome, name) }
 
   patches = @patches_for(areas, outcome, name)
   var removed = List<Int>()
@@ -65,6 +80,7 @@ fn RuleList.overridden(self, areas: [Space], outcome: Outcome, name: Str) -> Edi
 // Returns a list with a rule for each area, and no others.
 fn RuleList.patches_for(self, areas: [Space], outcome: Outcome, name: Str) -> RuleList<Outcome> {
   claim result.rules.size == areas.size
+  claim every at, area in areas { @is_patch(result.rules[at], area, outcome, name) }
   claim every point: List<Int> {
     if @schema.inputs.has(point) {
       is_covered(result.regions, point) == in_any(areas, point)

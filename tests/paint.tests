@@ -30,6 +30,15 @@ test "painting a cell with its own outcome changes no rule" {
     == rates().rules
 }
 
+test "the pieces of a block that have the outcome already add no rule" {
+  grid = rates().grid(Layout { down: ["zone", "kg"], fixed: [one_of("speed", ["standard"])] })
+
+  // The heavy parcels for the EU, at 30, and the light ones for the world, at 12.
+  cells = block((3, 0), (4, 0))
+  expect grid.paint(cells, 99).added == 2
+  expect grid.paint(cells, each(12, 30)).added == 1
+}
+
 test "painting a cell again and again doesn't pile up rules" {
   var list = rates()
   for price in 40..50 {
@@ -95,7 +104,8 @@ test "each of a run of edits changes its own inputs, and removes the rules that 
     kept = List.filled_by(before.size, at => at).filter(at => not edited.removed.has(at))
     expect after[edited.added..] == kept.map(at => before[at])
     expect edited.removed.is_sorted() and edited.removed.all(at => live_before.has(at))
-    for at in 0..edited.added { expect live_after.has(at) }
+    changed = inputs.filter(input => outcome_of(after, input) != outcome_of(before, input))
+    for at in 0..edited.added { expect changed.any(input => decider(after, input) == at) }
     for at, was_at in kept {
       expect live_after.has(edited.added + at) == live_before.has(was_at)
     }
