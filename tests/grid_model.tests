@@ -2,21 +2,24 @@
 
 import random
 import rulegrid { Axis, Cell, Content, Layout, Rule, RuleList }
-import ./model { Input, all_inputs, decider, headings_over, meets, outcome_of }
+import ./model { Input, decider, headings_over, meets, outcome_of }
+import ./worlds { Scale, World }
 
 test "decide agrees with a plain reading of the rules" (seed: u64) {
   var rng = random.new(seed)
-  rules = model.random_rules(edit rng)
-  list = RuleList(model.fields(), rules)
-  for input in all_inputs() { expect list.decide(input)?.rule == decider(rules, input) }
+  world = World(each(Scale.all), edit rng)
+  rules = world.random_rules(edit rng)
+  list = RuleList(world.fields(), rules)
+  for input in world.inputs { expect list.decide(input)?.rule == decider(rules, input) }
 }
 
 test "a grid's cells and headings are true of every input" (seed: u64) {
   var rng = random.new(seed)
-  rules = model.random_rules(edit rng)
-  layout = model.random_layout(edit rng)
-  list = RuleList(model.fields(), rules)
-  shown = all_inputs().filter(input => meets(input, layout.fixed))
+  world = World(each(Scale.all), edit rng)
+  rules = world.random_rules(edit rng)
+  layout = world.random_layout(edit rng)
+  list = RuleList(world.fields(), rules)
+  shown = world.inputs.filter(input => meets(input, layout.fixed))
   if shown.is_empty() {
     expect list.grid(layout) fails :nothing_to_show
     return

@@ -3,7 +3,8 @@ import rulegrid {
   Block, Layout, Rule, RuleList, Span, at_least, at_most, between, block, exactly, number_field,
   one_cell, one_of,
 }
-import ./model { all_inputs, decider, headings_over, meets, outcome_of }
+import ./model { decider, headings_over, meets, outcome_of }
+import ./worlds { Scale, World }
 import ./shipping { rates }
 
 test "a block becomes one rule, which keeps to the fixed values" {
@@ -77,10 +78,11 @@ test "each of a run of edits changes its own inputs, and removes the rules that 
   seed: u64,
 ) {
   var rng = random.new(seed)
-  var list = RuleList(model.fields(), model.random_rules(edit rng))
-  inputs = all_inputs()
+  world = World(each(Scale.all), edit rng)
+  var list = RuleList(world.fields(), world.random_rules(edit rng))
+  inputs = world.inputs
   for _ in 0..4 {
-    layout = model.random_layout(edit rng)
+    layout = world.random_layout(edit rng)
     if not inputs.any(input => meets(input, layout.fixed)) { continue }
     grid = list.grid(layout)
     (height, width) = (grid.rows.size(), grid.columns.size())
