@@ -22,6 +22,7 @@ pub fn Axis.size(self) -> Size { @lines.size }
 
 // An inner field is cut again under each outer heading, at the values that matter there.
 fn RuleList.axis_of(self, view: Space, fields: [Size], keep_apart: [Limit]) -> Axis {
+  proved require view.is_part_of(@schema.inputs)
   claim view.is_tiled_by(result.lines)
 
   var lines: List<Space> = [view]
@@ -32,6 +33,7 @@ fn RuleList.axis_of(self, view: Space, fields: [Size], keep_apart: [Limit]) -> A
 }
 
 fn RuleList.split_lines(self, lines: [Space], field: Size, keep_apart: [Limit]) -> List<Space> {
+  proved require every line in lines { line.is_part_of(@schema.inputs) }
   claim every point: List<Int> { count_holding(result, point) == count_holding(lines, point) }
 
   var bands = List<Space>()

@@ -4,10 +4,11 @@
 pub module
 
 part axes, cells, chart, cuts, fields, grid, overrides, paint, problems, rules, wording
+part proofs/agreement
 
 import unicode
 import ./core/search { find_uncovered, is_covered, overlapping }
-import ./core/space { Limit, Region, Space, count_holding, in_any, joined_along }
+import ./core/space { Limit, Region, Space, count_holding, differ_only_in, in_any, joined_along }
 import ./core/value_set { ValueSet, is_rising }
 
 // The numbers from low to high, including both.

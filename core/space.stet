@@ -3,6 +3,12 @@
 
 import ./value_set { Span, ValueSet }
 
+pub spec fn differ_only_in(field: Int, a: [Int], b: [Int]) -> Bool {
+  0 <= field < a.size
+    and a.size == b.size
+    and every at in 0..a.size { at == field or a[at] == b[at] }
+}
+
 // Asks that one field has one of some values.
 pub data Limit { field: Size, values: ValueSet }
 
@@ -56,6 +62,24 @@ pub proof fn has_a_point(space: Space) {
   prove space.has(space.corner())
 }
 
+// Each value of a side is in some point, so it's within the limits that all the points are.
+pub proof fn side_is_within(space: Space, region: Region, field: Int, value: Int) {
+  require 0 <= field < space.sides.size
+  require every point: List<Int> {
+    if space.has(point) { region.has(point) }
+  }
+
+  claim if space.sides[field].has(value) {
+    every limit in region.limits { limit.field != field or limit.values.has(value) }
+  }
+
+  if space.sides[field].has(value) {
+    point = space.corner().with_item_at(field, value)
+    prove space.has(point)
+    prove region.has(point)
+  }
+}
+
 // Returns the part that's within the limit, or none if there's no such part.
 pub fn Space.inside(take self, limit: Limit) -> Space? {
   claim every point: List<Int> {
@@ -78,6 +102,7 @@ pub fn Space.outside(self, limit: Limit) -> Space? {
 }
 
 pub fn Space.intersection(self, region: Region) -> Space? {
+  claim if result is some(part) { part.sides.size == @sides.size }
   claim every point: List<Int> {
     (result is some(part) and part.has(point)) == (@has(point) and region.has(point))
   }

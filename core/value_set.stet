@@ -165,8 +165,19 @@ pub fn ValueSet.union(self, other: ValueSet) -> ValueSet {
 
 // Returns each number that's in the set when the one below it isn't, or the reverse.
 pub fn ValueSet.edges(self) -> List<Int> {
+  claim every a: Int, b: Int {
+    if a < b and @has(a) != @has(b) {
+      any edge in result { a < edge <= b }
+    }
+  }
+
   var edges = List<Int>()
-  for span in @spans {
+  for at, span in @spans {
+    invariant every done in @spans[..at] {
+      (done.low == Int.min_value() or edges.has(done.low))
+        and (done.high == Int.max_value() or edges.has(done.high + 1))
+    }
+
     if span.low > Int.min_value() { edges.push(span.low) }
     if span.high < Int.max_value() { edges.push(span.high + 1) }
   }
@@ -174,11 +185,59 @@ pub fn ValueSet.edges(self) -> List<Int> {
   edges
 }
 
+// b is the next member after a.
+pub spec fn ValueSet.has_neighbors(self, a: Int, b: Int) -> Bool {
+  a < b and @has(a) and @has(b) and every value: Int { not (a < value < b and @has(value)) }
+}
+
 // Returns the highest member below the edge and the member after that, if there are both.
 pub fn ValueSet.around(self, edge: Int) -> (Int, Int)? {
+  claim if result is some((a, b)) { @has_neighbors(a, b) }
+  claim every a: Int, b: Int {
+    if @has_neighbors(a, b) and a < edge <= b { result == (a, b) }
+  }
+
   at = @first_reaching(edge)
   next = try @spans.get(at)
   if next.low < edge { return (edge - 1, edge) }
   previous = try @spans.get(at - 1)
   (previous.high, next.low)
+}
+
+// Returns pairs of neighbors, in order, and among them every pair that one of the sets tells apart.
+pub fn ValueSet.neighbors_across(self, sets: [ValueSet]) -> List<(Int, Int)> {
+  claim every pair in result { @has_neighbors(pair.0, pair.1) }
+  claim every j in 0..result.size {
+    every i in 0..j { result[i].1 <= result[j].1 }
+  }
+
+  claim every a: Int, b: Int {
+    if @has_neighbors(a, b) and any set in sets { set.has(a) != set.has(b) } { result.has((a, b)) }
+  }
+
+  edges = sets.flat_map(set => set.edges())
+  prove every set in sets {
+    every edge in set.edges() { edges.has(edge) }
+  }
+
+  prove every a: Int, b: Int {
+    every set in sets {
+      if a < b and set.has(a) != set.has(b) {
+        any edge in edges { a < edge <= b }
+      }
+    }
+  }
+
+  pairs = edges.filter_map(edge => @around(edge))
+  prove every a: Int, b: Int {
+    every edge in edges {
+      if @has_neighbors(a, b) and a < edge <= b { pairs.has((a, b)) }
+    }
+  }
+
+  spec found = pairs
+  var neighbors = pairs.sorted()
+  neighbors.dedup()
+  prove every pair in found { neighbors.has(pair) }
+  neighbors
 }
