@@ -76,6 +76,10 @@ spec fn Allowed.has(self, value: Value) -> Bool {
   }
 }
 
+spec fn Field.allows(self, allowed: Allowed, code: Int) -> Bool {
+  @value_of(code) is some(value) and allowed.has(value)
+}
+
 // What a condition means, as it's written. The package's claims all rest on this.
 spec fn Schema.meets(self, point: [Int], condition: Condition) -> Bool {
   at = @fields.find_where(field => field.name == condition.field) else return false

@@ -58,6 +58,11 @@ pub fn RuleList.grid(self, layout: Layout) -> Grid<Outcome> fails Problem {
     }
   }
 
+  claim if succeeds {
+    @schema.has_true_headings(result.rows, layout.down, layout.fixed)
+      and @schema.has_true_headings(result.columns, layout.across, layout.fixed)
+  }
+
   across = layout.across.map(name => @schema.position_of(name))
   down = layout.down.map(name => @schema.position_of(name))
   if repeated(layout.across + layout.down) is some(name) { fail Problem.repeated_field(name) }
@@ -66,11 +71,11 @@ pub fn RuleList.grid(self, layout: Layout) -> Grid<Outcome> fails Problem {
     @schema.inputs.intersection(@schema.region_of(layout.fixed)) else fail Problem.nothing_to_show
   proof space.has_a_point(view)
 
-  Grid {
-    list: self,
-    rows: @axis_of(view, down, keep_apart),
-    columns: @axis_of(view, across, keep_apart),
-  }
+  rows = @axis_of(view, down, keep_apart)
+  columns = @axis_of(view, across, keep_apart)
+  proof headings_are_true(@schema, rows, view, layout.down, layout.fixed)
+  proof headings_are_true(@schema, columns, view, layout.across, layout.fixed)
+  Grid { list: self, rows, columns }
 }
 
 // Rows and columns count from 0. A cell is worked out on each call, so a grid that scrolls only

@@ -3,8 +3,8 @@
 
 pub module
 
-part axes, cells, chart, cuts, fields, grid, overrides, paint, problems, rules, wording
-part proofs/agreement
+part axes, cells, chart, cuts, fields, grid, headings, overrides, paint, problems, rules, wording
+part proofs/agreement, proofs/layouts
 
 import unicode
 import ./core/search { find_uncovered, is_covered, overlapping }

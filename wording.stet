@@ -25,10 +25,18 @@ fn Schema.conditions_of(self, area: Space) -> List<Condition> {
 }
 
 fn Schema.is_limited(self, field: Size, area: Space) -> Bool {
-  area.sides[field] != @inputs.sides[field]
+  not @inputs.sides[field].is_within(area.sides[field].value)
 }
 
 fn Schema.condition_on(self, field: Size, area: Space) -> Condition {
+  require field < @fields.size and field < area.sides.size
+  claim result.field == @fields[field].name
+  claim every code: Int {
+    if @inputs.sides[field].has(code) {
+      @fields[field].allows(result.allowed, code) == area.sides[field].has(code)
+    }
+  }
+
   claim every point: List<Int> {
     if @inputs.has(point) { @meets(point, result) == area.sides[field].has(point[field]) }
   }

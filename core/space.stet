@@ -38,9 +38,24 @@ pub spec fn Space.has(self, point: [Int]) -> Bool {
   point.size == @sides.size and every field in 0..@sides.size { @sides[field].has(point[field]) }
 }
 
+// Looks only at these fields of the point.
+pub spec fn Space.has_in(self, fields: [Size], point: [Int]) -> Bool {
+  every field in fields {
+    field < @sides.size and field < point.size and @sides[field].has(point[field])
+  }
+}
+
 pub spec fn Space.is_part_of(self, whole: Space) -> Bool {
   every point: List<Int> {
     if @has(point) { whole.has(point) }
+  }
+}
+
+// It has some of the whole's values in these fields, and all of them in the others.
+pub spec fn Space.narrows(self, whole: Space, fields: [Size]) -> Bool {
+  @sides.size == whole.sides.size and every field in 0..@sides.size {
+    @sides[field].is_part_of(whole.sides[field].value)
+      and (@sides[field] == whole.sides[field] or any narrowed in fields { narrowed == field })
   }
 }
 
@@ -82,6 +97,7 @@ pub proof fn side_is_within(space: Space, region: Region, field: Int, value: Int
 
 // Returns the part that's within the limit, or none if there's no such part.
 pub fn Space.inside(take self, limit: Limit) -> Space? {
+  claim if result is some(part) { part.narrows(old self, [limit.field]) }
   claim every point: List<Int> {
     (result is some(part) and part.has(point)) == ((old self).has(point) and limit.has(point))
   }
@@ -94,6 +110,7 @@ pub fn Space.inside(take self, limit: Limit) -> Space? {
 }
 
 pub fn Space.outside(self, limit: Limit) -> Space? {
+  claim if result is some(part) { part.narrows(self, [limit.field]) }
   claim every point: List<Int> {
     (result is some(part) and part.has(point)) == (@has(point) and not limit.has(point))
   }
@@ -176,10 +193,12 @@ pub spec fn Space.is_tiled_by(self, parts: [Space]) -> Bool {
 // Slices the space into bands along a field, starting a new one at each cut.
 pub fn Space.split(self, field: Size, cuts: [Int]) -> List<Space> {
   claim @is_tiled_by(result)
+  claim every band in result { band.narrows(self, [field]) }
 
   var bands = List<Space>(), rest = self
   for cut in cuts {
     invariant @is_tiled_by(bands + [rest])
+    invariant rest.narrows(self, [field]) and every band in bands { band.narrows(self, [field]) }
 
     onward = Limit { field, values: ValueSet([Span { low: cut, high: Int.max_value() }]) }
     if rest.outside(onward) is some(band) { bands.push(band) }

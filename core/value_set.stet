@@ -27,6 +27,12 @@ pub spec fn in_spans(spans: [Span], value: Int) -> Bool {
 
 pub spec fn ValueSet.has(self, value: Int) -> Bool { in_spans(@spans, value) }
 
+pub spec fn ValueSet.is_part_of(self, whole: ValueSet) -> Bool {
+  every value: Int {
+    if @has(value) { whole.has(value) }
+  }
+}
+
 // The spans may overlap, and be in any order.
 pub fn ValueSet.new(spans: [Span]) -> ValueSet {
   require spans.all(span => span.low <= span.high)
@@ -92,14 +98,16 @@ pub fn ValueSet.overlaps(self, other: ValueSet) -> Bool {
 }
 
 pub fn ValueSet.is_within(self, other: ValueSet) -> Bool {
-  claim if result {
-    every value: Int {
-      if @has(value) { other.has(value) }
-    }
-  }
+  claim result == @is_part_of(other)
 
   for span in @spans {
+    prove @has(span.high) and @has(span.low)
     around = other.spans.get(other.first_reaching(span.high)) else return false
+    prove other.has(span.high) == (around.low <= span.high)
+    prove if span.low < around.low <= span.high {
+      @has(around.low - 1) and not other.has(around.low - 1)
+    }
+
     if span.low < around.low { return false }
   }
 
