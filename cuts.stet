@@ -35,6 +35,41 @@ spec fn RuleList.should_merge(
   @agree_within(area, field, a, b) and not are_kept_apart(keep_apart, field, a, b)
 }
 
+// These values of the field are a run of neighbors that should merge, which can't be made longer.
+spec fn RuleList.is_band(
+  self,
+  values: ValueSet,
+  area: Space,
+  field: Int,
+  keep_apart: [Limit],
+) -> Bool {
+  0 <= field < area.sides.size
+    and values.is_run_of(area.sides[field].value)
+    and every a: Int, b: Int {
+      if area.sides[field].has_neighbors(a, b) and (values.has(a) or values.has(b)) {
+        (values.has(a) and values.has(b)) == @should_merge(area, field, keep_apart, a, b)
+      }
+    }
+}
+
+fn RuleList.bands_of(self, area: Space, field: Size, keep_apart: [Limit]) -> List<Space> {
+  require field < area.sides.size
+  proved require area.is_part_of(@schema.inputs)
+  claim area.is_tiled_by(result)
+  claim every band in result {
+    band.narrows(area, [field]) and @is_band(band.sides[field].value, area, field, keep_apart)
+  }
+
+  cuts = @cuts_of(area, field, keep_apart)
+  prove every a: Int, b: Int {
+    if area.sides[field].has_neighbors(a, b) {
+      cuts.has(b) == not every cut in cuts { (a < cut) == (b < cut) }
+    }
+  }
+
+  area.split(field, cuts)
+}
+
 // A rule, with what it asks of the field that's being cut set apart from what it asks of the rest.
 data SplitRule<Outcome: Owned> {
   values: ValueSet,

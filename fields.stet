@@ -80,6 +80,15 @@ spec fn Field.allows(self, allowed: Allowed, code: Int) -> Bool {
   @value_of(code) is some(value) and allowed.has(value)
 }
 
+// The condition is about this field, and of the field's values it allows just these.
+spec fn Schema.says(self, condition: Condition, field: Int, codes: ValueSet) -> Bool {
+  0 <= field < @fields.size and condition.field == @fields[field].name and every code: Int {
+    if @inputs.sides[field].has(code) {
+      @fields[field].allows(condition.allowed, code) == codes.has(code)
+    }
+  }
+}
+
 // What a condition means, as it's written. The package's claims all rest on this.
 spec fn Schema.meets(self, point: [Int], condition: Condition) -> Bool {
   at = @fields.find_where(field => field.name == condition.field) else return false
@@ -179,6 +188,7 @@ fn Schema.region_of(self, conditions: [Condition]) -> Region {
 
 fn Schema.limit_of(self, condition: Condition) -> Limit {
   claim succeeds == condition.fits(@fields)
+  claim if succeeds { @says(condition, result.field, result.values) }
   claim if succeeds {
     every point: List<Int> {
       if @inputs.has(point) { result.has(point) == @meets(point, condition) }

@@ -63,6 +63,10 @@ pub fn RuleList.grid(self, layout: Layout) -> Grid<Outcome> fails Problem {
       and @schema.has_true_headings(result.columns, layout.across, layout.fixed)
   }
 
+  claim if succeeds {
+    @merges_what_agrees(result.rows, layout) and @merges_what_agrees(result.columns, layout)
+  }
+
   across = layout.across.map(name => @schema.position_of(name))
   down = layout.down.map(name => @schema.position_of(name))
   if repeated(layout.across + layout.down) is some(name) { fail Problem.repeated_field(name) }
@@ -75,6 +79,8 @@ pub fn RuleList.grid(self, layout: Layout) -> Grid<Outcome> fails Problem {
   columns = @axis_of(view, across, keep_apart)
   proof headings_are_true(@schema, rows, view, layout.down, layout.fixed)
   proof headings_are_true(@schema, columns, view, layout.across, layout.fixed)
+  proof axis_is_merged(self, rows, view, keep_apart, layout)
+  proof axis_is_merged(self, columns, view, keep_apart, layout)
   Grid { list: self, rows, columns }
 }
 

@@ -59,18 +59,12 @@ spec fn span_each_line_once(headings: [Heading], size: Int) -> Bool {
 // The heading allows just the values that the field has in the line. It's labeled "any" if those
 // are all that the field can hold, and otherwise it lists them.
 spec fn Schema.describes(self, heading: Heading, field: Int, line: Space) -> Bool {
-  if not (0 <= field < min(@fields.size, line.sides.size)) { return false }
-  allowed = heading.condition.allowed
-  heading.condition.field == @fields[field].name
-    and (every code: Int {
-      if @inputs.sides[field].has(code) {
-        @fields[field].allows(allowed, code) == line.sides[field].has(code)
-      }
-    })
+  0 <= field < line.sides.size
+    and @says(heading.condition, field, line.sides[field].value)
     and if @inputs.sides[field].is_part_of(line.sides[field].value) {
       heading.label == "any"
     } else {
-      heading.label == allowed.label()
+      heading.label == heading.condition.allowed.label()
     }
 }
 

@@ -30,13 +30,7 @@ fn Schema.is_limited(self, field: Size, area: Space) -> Bool {
 
 fn Schema.condition_on(self, field: Size, area: Space) -> Condition {
   require field < @fields.size and field < area.sides.size
-  claim result.field == @fields[field].name
-  claim every code: Int {
-    if @inputs.sides[field].has(code) {
-      @fields[field].allows(result.allowed, code) == area.sides[field].has(code)
-    }
-  }
-
+  claim @says(result, field, area.sides[field].value)
   claim every point: List<Int> {
     if @inputs.has(point) { @meets(point, result) == area.sides[field].has(point[field]) }
   }

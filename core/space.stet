@@ -95,9 +95,33 @@ pub proof fn side_is_within(space: Space, region: Region, field: Int, value: Int
   }
 }
 
+pub proof fn sides_are_parts(part: Space, whole: Space) {
+  require part.is_part_of(whole)
+  claim part.sides.size == whole.sides.size
+    and every field in 0..part.sides.size { part.sides[field].is_part_of(whole.sides[field].value) }
+
+  prove whole.has(part.corner())
+  prove every field in 0..part.sides.size {
+    every value: Int {
+      if part.sides[field].has(value) { whole.sides[field].has(value) }
+    }
+  } by {
+    point = part.corner().with_item_at(field, value)
+    prove part.has(point)
+    prove whole.has(point)
+  }
+}
+
 // Returns the part that's within the limit, or none if there's no such part.
 pub fn Space.inside(take self, limit: Limit) -> Space? {
-  claim if result is some(part) { part.narrows(old self, [limit.field]) }
+  require limit.field < @sides.size
+  claim if result is some(part) {
+    part.narrows(old self, [limit.field]) and every value: Int {
+      part.sides[limit.field].has(value)
+        == ((old self).sides[limit.field].has(value) and limit.values.has(value))
+    }
+  }
+
   claim every point: List<Int> {
     (result is some(part) and part.has(point)) == ((old self).has(point) and limit.has(point))
   }
@@ -110,7 +134,14 @@ pub fn Space.inside(take self, limit: Limit) -> Space? {
 }
 
 pub fn Space.outside(self, limit: Limit) -> Space? {
-  claim if result is some(part) { part.narrows(self, [limit.field]) }
+  require limit.field < @sides.size
+  claim if result is some(part) {
+    part.narrows(self, [limit.field]) and every value: Int {
+      part.sides[limit.field].has(value)
+        == (@sides[limit.field].has(value) and not limit.values.has(value))
+    }
+  }
+
   claim every point: List<Int> {
     (result is some(part) and part.has(point)) == (@has(point) and not limit.has(point))
   }
@@ -192,13 +223,25 @@ pub spec fn Space.is_tiled_by(self, parts: [Space]) -> Bool {
 
 // Slices the space into bands along a field, starting a new one at each cut.
 pub fn Space.split(self, field: Size, cuts: [Int]) -> List<Space> {
+  require field < @sides.size
+  proved require cuts.is_sorted()
   claim @is_tiled_by(result)
-  claim every band in result { band.narrows(self, [field]) }
+  claim every band in result {
+    band.narrows(self, [field]) and band.sides[field].is_slice_of(@sides[field].value, cuts)
+  }
 
   var bands = List<Space>(), rest = self
-  for cut in cuts {
+  for at, cut in cuts {
     invariant @is_tiled_by(bands + [rest])
-    invariant rest.narrows(self, [field]) and every band in bands { band.narrows(self, [field]) }
+    invariant rest.narrows(self, [field])
+    invariant every value: Int {
+      rest.sides[field].has(value)
+        == (@sides[field].has(value) and (at == 0 or cuts[at - 1] <= value))
+    }
+
+    invariant every band in bands {
+      band.narrows(self, [field]) and band.sides[field].is_slice_of(@sides[field].value, cuts)
+    }
 
     onward = Limit { field, values: ValueSet([Span { low: cut, high: Int.max_value() }]) }
     if rest.outside(onward) is some(band) { bands.push(band) }

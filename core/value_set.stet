@@ -198,6 +198,22 @@ pub spec fn ValueSet.has_neighbors(self, a: Int, b: Int) -> Bool {
   a < b and @has(a) and @has(b) and every value: Int { not (a < value < b and @has(value)) }
 }
 
+// It's one of the pieces of a set that's sliced just below each cut.
+pub spec fn ValueSet.is_slice_of(self, whole: ValueSet, cuts: [Int]) -> Bool {
+  every a: Int, b: Int {
+    if @has(a) and whole.has(b) {
+      @has(b) == every cut in cuts { (a < cut) == (b < cut) }
+    }
+  }
+}
+
+// It skips none of the whole's members.
+pub spec fn ValueSet.is_run_of(self, whole: ValueSet) -> Bool {
+  every a: Int, value: Int, b: Int {
+    if @has(a) and @has(b) and a < value < b and whole.has(value) { @has(value) }
+  }
+}
+
 // Returns the highest member below the edge and the member after that, if there are both.
 pub fn ValueSet.around(self, edge: Int) -> (Int, Int)? {
   claim if result is some((a, b)) { @has_neighbors(a, b) }

@@ -106,3 +106,176 @@ proof fn headings_are_true(
       == (view.has(point) and axis.lines[line].has_in(axis.fields, point))
   }
 }
+
+// Cutting an inner field leaves the outer fields' values as they were, so they're still bands.
+proof fn band_is_cut_deeper<Outcome: Owned + Copy + Equal>(
+  list: RuleList<Outcome>,
+  depth: Int,
+  line: Space,
+  band: Space,
+  view: Space,
+  fields: [Size],
+  keep_apart: [Limit],
+) {
+  require 0 <= depth < fields.size and every level in 0..depth { fields[level] != fields[depth] }
+  require list.is_cut_to(depth, line, view, fields, keep_apart)
+  require band.narrows(line, [fields[depth]]) and fields[depth] < band.sides.size
+  require list.is_band(band.sides[fields[depth]].value, line, fields[depth], keep_apart)
+  claim list.is_cut_to(depth + 1, band, view, fields, keep_apart)
+
+  prove band.narrows(view, fields[..depth + 1])
+  prove every level in 0..depth {
+    fields[level] < line.sides.size and band.sides[fields[level]] == line.sides[fields[level]]
+  }
+
+  prove every level in 0..=depth {
+    every point: List<Int> {
+      band.has_in(fields[..level], point) == line.has_in(fields[..level], point)
+    }
+  }
+
+  prove every level in 0..depth { list.is_banded_at(level, band, view, fields, keep_apart) } by {
+    prove list.is_banded_at(level, line, view, fields, keep_apart)
+  }
+
+  prove every point: List<Int> {
+    line.has(point) == (view.has(point) and line.has_in(fields[..depth], point))
+  }
+
+  prove list.is_banded_at(depth, band, view, fields, keep_apart)
+}
+
+spec fn Schema.are_limits_of(self, limits: [Limit], conditions: [Condition]) -> Bool {
+  limits.size == conditions.size
+    and every at, limit in limits { @says(conditions[at], limit.field, limit.values) }
+}
+
+proof fn limits_keep_apart(
+  schema: Schema,
+  limits: [Limit],
+  conditions: [Condition],
+  field: Int,
+  a: Int,
+  b: Int,
+) {
+  require schema.are_limits_of(limits, conditions) and 0 <= field < schema.fields.size
+  claim if schema.inputs.sides[field].has(a) and schema.inputs.sides[field].has(b) {
+    are_kept_apart(limits, field, a, b) == schema.fields[field].is_told_apart(conditions, a, b)
+  }
+
+  prove every at, limit in limits {
+    (limit.field == field) == (conditions[at].field == schema.fields[field].name)
+  }
+
+  prove every at, condition in conditions {
+    schema.says(condition, limits[at].field, limits[at].values)
+  }
+}
+
+proof fn band_is_merged<Outcome: Owned + Copy + Equal>(
+  list: RuleList<Outcome>,
+  condition: Condition,
+  values: ValueSet,
+  area: Space,
+  field: Int,
+  limits: [Limit],
+  keep_apart: [Condition],
+) {
+  require list.schema.are_limits_of(limits, keep_apart)
+    and list.schema.says(condition, field, values)
+  claim if area.is_part_of(list.schema.inputs) and list.is_band(values, area, field, limits) {
+    list.is_merged_within(area, field, condition, keep_apart)
+  }
+
+  if area.is_part_of(list.schema.inputs) and list.is_band(values, area, field, limits) {
+    space.sides_are_parts(area, list.schema.inputs)
+    prove area.sides[field].is_part_of(list.schema.inputs.sides[field].value)
+    prove every a: Int, b: Int {
+      if area.sides[field].has(a) and area.sides[field].has(b) {
+        are_kept_apart(limits, field, a, b)
+          == list.schema.fields[field].is_told_apart(keep_apart, a, b)
+      }
+    } by {
+      limits_keep_apart(list.schema, limits, keep_apart, field, a, b)
+    }
+  }
+}
+
+proof fn heading_is_merged<Outcome: Owned + Copy + Equal>(
+  list: RuleList<Outcome>,
+  axis: Axis,
+  view: Space,
+  limits: [Limit],
+  layout: Layout,
+  level: Int,
+  at: Int,
+) {
+  require list.is_axis_for(layout, axis, view, limits)
+  require 0 <= level < axis.levels.size and 0 <= at < axis.levels[level].size
+  claim list.is_merged_under(axis.levels[..level], axis.levels[level][at], layout)
+
+  heading = axis.levels[level][at]
+  field = axis.fields[level]
+  first = heading.lines.low
+  prove 0 <= first < axis.lines.size and heading.is_over(first)
+  line = axis.lines[first]
+  prove list.schema.describes(heading, field, line)
+  prove list.is_banded_at(level, line, view, axis.fields, limits)
+  prove every point: List<Int> {
+    list.schema.is_under(point, layout.fixed, axis.levels[..level], first)
+      == (view.has(point) and line.has_in(axis.fields[..level], point))
+  } by {
+    headings_mean_sides(list.schema, axis, view, layout.fixed, level, first, point)
+  }
+
+  prove every area: Space {
+    if area.is_part_of(list.schema.inputs)
+        and list.is_band(line.sides[field].value, area, field, limits) {
+      list.is_merged_within(area, field, heading.condition, layout.keep_apart)
+    }
+  } by {
+    band_is_merged(
+      list,
+      heading.condition,
+      line.sides[field].value,
+      area,
+      field,
+      limits,
+      layout.keep_apart,
+    )
+  }
+}
+
+spec fn RuleList.is_axis_for(
+  self,
+  layout: Layout,
+  axis: Axis,
+  view: Space,
+  limits: [Limit],
+) -> Bool {
+  @schema.is_axis_of(axis, view)
+    and @schema.is_view_of(view, layout.fixed)
+    and @schema.are_limits_of(limits, layout.keep_apart)
+    and every line in axis.lines {
+      @is_cut_to(axis.fields.size, line, view, axis.fields, limits)
+    }
+}
+
+proof fn axis_is_merged<Outcome: Owned + Copy + Equal>(
+  list: RuleList<Outcome>,
+  axis: Axis,
+  view: Space,
+  limits: [Limit],
+  layout: Layout,
+) {
+  require list.is_axis_for(layout, axis, view, limits)
+  claim list.merges_what_agrees(axis, layout)
+
+  prove every level in 0..axis.levels.size {
+    every at in 0..axis.levels[level].size {
+      list.is_merged_under(axis.levels[..level], axis.levels[level][at], layout)
+    }
+  } by {
+    heading_is_merged(list, axis, view, limits, layout, level, at)
+  }
+}
