@@ -44,7 +44,7 @@ pub fn none_of(field: Str, take choices: List<Text>) -> Condition {
 type Schema { fields: List<Field>, inputs: Space }
   claim @inputs.sides.size == @fields.size
   claim are_distinct(@fields.map(field => field.name))
-  claim every field in @fields { field.has_distinct_choices() }
+  claim every field in @fields { field.is_valid() }
   claim every at, field in @fields {
     every code: Int {
       @inputs.sides[at].has(code) == (field.value_of(code) is not none)

@@ -22,6 +22,10 @@ pub type Grid<Outcome: Owned + Copy + Equal> {
   pub readonly columns: Axis,
 }
   claim every line in @rows.lines { line.is_part_of(@list.schema.inputs) }
+  // Every cell stands for some input.
+  claim every row in @rows.lines {
+    every column in @columns.lines { row.crosses(column) }
+  }
 
 spec fn Grid.stands_for(self, row: Int, column: Int, point: [Int]) -> Bool {
   0 <= row < @rows.lines.size
@@ -81,6 +85,21 @@ pub fn RuleList.grid(self, layout: Layout) -> Grid<Outcome> fails Problem {
   proof headings_are_true(@schema, columns, view, layout.across, layout.fixed)
   proof axis_is_merged(self, rows, view, keep_apart, layout)
   proof axis_is_merged(self, columns, view, keep_apart, layout)
+  prove every field in down { not across.has(field) } by {
+    prove every i in 0..across.size {
+      every j in 0..down.size {
+        (layout.across + layout.down)[i] != (layout.across + layout.down)[across.size + j]
+          and across[i] != down[j]
+      }
+    }
+  }
+
+  prove every row in rows.lines {
+    every column in columns.lines { row.crosses(column) }
+  } by {
+    space.narrowings_cross(view, row, down, column, across)
+  }
+
   Grid { list: self, rows, columns }
 }
 
@@ -109,6 +128,7 @@ pub fn Grid.cells(self) -> List<List<Cell<Outcome>>> {
 // cell.
 pub fn Grid.conditions(self, row: Int, column: Int) -> List<Condition> {
   require 0 <= row < @rows.size() and 0 <= column < @columns.size()
+  claim all_fit(result, @list.schema.fields)
   claim every point: List<Int> {
     if @list.schema.inputs.has(point) {
       @list.schema.meets_all(point, result) == @stands_for(row, column, point)
@@ -119,12 +139,15 @@ pub fn Grid.conditions(self, row: Int, column: Int) -> List<Condition> {
 }
 
 fn Grid.area_of(self, row: Int, column: Int) -> Space {
+  require 0 <= row < @rows.size() and 0 <= column < @columns.size()
   claim every point: List<Int> { result.has(point) == @stands_for(row, column, point) }
 
   crossing(@rows.lines[row], @columns.lines[column])
 }
 
 fn crossing(rows: Space, columns: Space) -> Space {
+  proved require rows.crosses(columns)
+  claim never panics
   claim every point: List<Int> {
     result.has(point) == (rows.has(point) and columns.has(point))
   }

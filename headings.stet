@@ -60,6 +60,7 @@ spec fn span_each_line_once(headings: [Heading], size: Int) -> Bool {
 // are all that the field can hold, and otherwise it lists them.
 spec fn Schema.describes(self, heading: Heading, field: Int, line: Space) -> Bool {
   0 <= field < line.sides.size
+    and heading.condition.fits(@fields)
     and @says(heading.condition, field, line.sides[field].value)
     and if @inputs.sides[field].is_part_of(line.sides[field].value) {
       heading.label == "any"

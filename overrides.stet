@@ -79,7 +79,7 @@ fn RuleList.overridden(self, areas: [Space], outcome: Outcome, name: Str) -> Edi
 
 // Returns a list with a rule for each area, and no others.
 fn RuleList.patches_for(self, areas: [Space], outcome: Outcome, name: Str) -> RuleList<Outcome> {
-  claim result.rules.size == areas.size
+  claim identical(result.schema, @schema) and result.rules.size == areas.size
   claim every at, area in areas { @is_patch(result.rules[at], area, outcome, name) }
   claim every point: List<Int> {
     if @schema.inputs.has(point) {
@@ -95,6 +95,7 @@ fn RuleList.patches_for(self, areas: [Space], outcome: Outcome, name: Str) -> Ru
 }
 
 fn RuleList.with_rules(self, take rules: List<Rule<Outcome>>) -> RuleList<Outcome> {
+  proved require every rule in rules { all_fit(rule.when, @schema.fields) }
   claim identical(result.schema, @schema) and identical(result.rules, old rules)
 
   RuleList.of_schema(@schema, rules) catch _ { panic("an edit's rules always fit the fields") }
@@ -116,6 +117,7 @@ fn RuleList.dies_behind(self, rule: Int, patches: [Frozen<Region>]) -> Bool {
 
 fn RuleList.rules_without(self, removed: [Int]) -> List<Rule<Outcome>> {
   claim identical(result, all_but(@rules, removed))
+  claim every rule in result { all_fit(rule.when, @schema.fields) }
   claim every point: List<Int> {
     (@decider(point) is some(first) and removed.has(first))
       or identical(first_outcome(@schema, result, point), @outcome_at(point))

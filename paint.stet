@@ -73,6 +73,10 @@ fn Axis.areas_of(self, lines: Span) -> List<Space> {
     }
   }
 
+  claim if succeeds {
+    every area in result { area.includes_one_of(@lines) }
+  }
+
   if not (0 <= lines.low <= lines.high < @size()) { fail Problem.outside_grid }
   var areas = copy @lines[lines.low..=lines.high]
   for field in reverse @fields { areas = joined_along(areas, field) }
@@ -81,6 +85,10 @@ fn Axis.areas_of(self, lines: Span) -> List<Space> {
 }
 
 fn crossings(rows: [Space], columns: [Space]) -> List<Space> {
+  proved require every row in rows {
+    every column in columns { row.crosses(column) }
+  }
+
   claim every point: List<Int> {
     in_any(result, point) == (in_any(rows, point) and in_any(columns, point))
   }

@@ -12,6 +12,7 @@ pub type RuleList<Outcome: Owned + Copy + Equal> {
   schema: Schema,
   regions: List<Frozen<Region>>,
 }
+  claim every rule in @rules { all_fit(rule.when, @schema.fields) }
   claim @regions.size == @rules.size
   claim every at in 0..@rules.size {
     every point: List<Int> {

@@ -5,6 +5,7 @@ part of rulegrid
 // Returns a condition for each field that the area limits.
 fn Schema.conditions_of(self, area: Space) -> List<Condition> {
   require area.sides.size == @fields.size
+  claim all_fit(result, @fields)
   claim every point: List<Int> {
     if @inputs.has(point) { @meets_all(point, result) == area.has(point) }
   }
@@ -30,7 +31,7 @@ fn Schema.is_limited(self, field: Size, area: Space) -> Bool {
 
 fn Schema.condition_on(self, field: Size, area: Space) -> Condition {
   require field < @fields.size and field < area.sides.size
-  claim @says(result, field, area.sides[field].value)
+  claim result.fits(@fields) and @says(result, field, area.sides[field].value)
   claim every point: List<Int> {
     if @inputs.has(point) { @meets(point, result) == area.sides[field].has(point[field]) }
   }
@@ -43,6 +44,7 @@ fn Schema.condition_on(self, field: Size, area: Space) -> Condition {
 
 fn Field.allowing(self, codes: ValueSet) -> Allowed {
   proved require @has_distinct_choices()
+  claim @accepts(result)
   claim every code: Int {
     if @value_of(code) is some(value) { result.has(value) == codes.has(code) }
   }

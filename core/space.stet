@@ -51,6 +51,10 @@ pub spec fn Space.is_part_of(self, whole: Space) -> Bool {
   }
 }
 
+pub spec fn Space.crosses(self, other: Space) -> Bool {
+  any point: List<Int> { @has(point) and other.has(point) }
+}
+
 // It has some of the whole's values in these fields, and all of them in the others.
 pub spec fn Space.narrows(self, whole: Space, fields: [Size]) -> Bool {
   @sides.size == whole.sides.size and every field in 0..@sides.size {
@@ -110,6 +114,24 @@ pub proof fn sides_are_parts(part: Space, whole: Space) {
     prove part.has(point)
     prove whole.has(point)
   }
+}
+
+// Two parts that narrow different fields share a point, which takes each field from its own part.
+pub proof fn narrowings_cross(
+  whole: Space,
+  a: Space,
+  a_fields: [Size],
+  b: Space,
+  b_fields: [Size],
+) {
+  require a.narrows(whole, a_fields) and b.narrows(whole, b_fields)
+  require every field in a_fields { not b_fields.has(field) }
+  claim a.crosses(b)
+
+  (in_a, in_b) = (a.corner(), b.corner())
+  point = range_list(0, whole.sides.size)
+    .map(field => if a.sides[field] == whole.sides[field] { in_b[field] } else { in_a[field] })
+  prove a.has(point) and b.has(point)
 }
 
 // Returns the part that's within the limit, or none if there's no such part.
@@ -252,9 +274,14 @@ pub fn Space.split(self, field: Size, cuts: [Int]) -> List<Space> {
   bands
 }
 
+pub spec fn Space.includes_one_of(self, parts: [Space]) -> Bool {
+  any part in parts { part.is_part_of(self) }
+}
+
 // Joins each run of parts that only differ in one field.
 pub fn joined_along(parts: [Space], field: Size) -> List<Space> {
   claim every point: List<Int> { in_any(result, point) == in_any(parts, point) }
+  claim every whole in result { whole.includes_one_of(parts) }
 
   var joined = List<Space>()
   for part in parts {
