@@ -22,14 +22,34 @@ pub data Condition { field: Text, allowed: Allowed }
 
 pub type Allowed = ranges(List<Span>) | one_of(List<Text>) | none_of(List<Text>)
 
+spec fn Condition.passes(self, field: Str, number: Int) -> Bool {
+  @field == field and @allowed.has(:number(number))
+}
+
 // Both ends are included.
 pub fn between(field: Str, low: Int, high: Int) -> Condition {
+  claim every n: Int { result.passes(field, n) == (low <= n <= high) }
+
   Condition { field, allowed: :ranges([Span { low, high }]) }
 }
 
-pub fn at_least(field: Str, low: Int) -> Condition { between(field, low, Int.max_value()) }
-pub fn at_most(field: Str, high: Int) -> Condition { between(field, Int.min_value(), high) }
-pub fn exactly(field: Str, number: Int) -> Condition { between(field, number, number) }
+pub fn at_least(field: Str, low: Int) -> Condition {
+  claim every n: Int { result.passes(field, n) == (n >= low) }
+
+  between(field, low, Int.max_value())
+}
+
+pub fn at_most(field: Str, high: Int) -> Condition {
+  claim every n: Int { result.passes(field, n) == (n <= high) }
+
+  between(field, Int.min_value(), high)
+}
+
+pub fn exactly(field: Str, number: Int) -> Condition {
+  claim every n: Int { result.passes(field, n) == (n == number) }
+
+  between(field, number, number)
+}
 
 pub fn one_of(field: Str, take choices: List<Text>) -> Condition {
   Condition { field, allowed: :one_of(choices) }

@@ -121,6 +121,11 @@ pub fn Grid.cell(self, row: Int, column: Int) -> Cell<Outcome> {
 
 // Returns a list for each row.
 pub fn Grid.cells(self) -> List<List<Cell<Outcome>>> {
+  claim result.size == @rows.size() and every row, cells in result {
+    cells.size == @columns.size()
+      and every column, cell in cells { identical(cell, @cell(row, column)) }
+  }
+
   List.filled_by(@rows.size(), row => List.filled_by(@columns.size(), column => @cell(row, column)))
 }
 

@@ -15,6 +15,7 @@ pub data Edit<Outcome: Owned + Copy + Equal> {
 spec fn RuleList.is_pruned_in(self, edited: Edit<Outcome>) -> Bool {
   rules = edited.list.rules
   0 <= edited.added <= rules.size
+    and is_rising(edited.removed)
     and identical(rules[edited.added..], all_but(@rules, edited.removed))
     and every rule: Int {
       edited.removed.has(rule) == @is_killed_by(rule, rules[..edited.added])

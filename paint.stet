@@ -9,6 +9,14 @@ pub fn one_cell(row: Int, column: Int) -> Block { block((row, column), (row, col
 
 // The block between two opposite corners, in either order. Each is a row and a column.
 pub fn block(from: (Int, Int), to: (Int, Int)) -> Block {
+  claim every row: Int {
+    result.rows.has(row) == (from.0 <= row <= to.0 or to.0 <= row <= from.0)
+  }
+
+  claim every column: Int {
+    result.columns.has(column) == (from.1 <= column <= to.1 or to.1 <= column <= from.1)
+  }
+
   Block {
     rows: Span { low: min(from.0, to.0), high: max(from.0, to.0) },
     columns: Span { low: min(from.1, to.1), high: max(from.1, to.1) },

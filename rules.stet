@@ -78,6 +78,7 @@ pub data Decision<Outcome: Owned> { rule: Int, outcome: Outcome }
 
 // Returns none if no rule matches. The input needs a value for every field, and may have others.
 pub fn RuleList.decide(self, input: Map<Text, Value>) -> Decision<Outcome>? fails Problem {
+  claim succeeds == any point: List<Int> { @schema.is_point_of(point, input) }
   claim every point: List<Int> {
     if @schema.is_point_of(point, input) {
       succeeds

@@ -3,7 +3,11 @@
 // The numbers from low to high, including both.
 pub data Span { low: Int, high: Int }
 
-pub fn Span.has(self, value: Int) -> Bool { @low <= value <= @high }
+pub fn Span.has(self, value: Int) -> Bool {
+  claim result == (@low <= value and value <= @high)
+
+  @low <= value <= @high
+}
 
 // The spans are in order and never touch, so equal sets have equal spans.
 pub type ValueSet { pub readonly spans: List<Span> }
