@@ -1,4 +1,4 @@
-import rulegrid { Cell, Layout, Rule, RuleList, at_least, between, one_of }
+import rulegrid { Cell, Layout, Rule, RuleList, at_least, at_most, between, number_field, one_of }
 import ./shipping { rates }
 
 fn by_zone_and_weight() -> Layout {
@@ -23,6 +23,22 @@ test "a mixed cell opens into a grid of its own" {
 
   inside = rates().grid(Layout { across: ["member"], fixed })
   expect inside.cells()[0].map(cell => cell.content) == [:single(5), :single(0)]
+}
+
+test "sixty weight bands in grams merge where their prices repeat" {
+  rules = List.filled_by(60, at => Rule {
+    name: "",
+    when: [at_most("g", 500 * (at + 1))],
+    outcome: at / 2,
+  })
+
+  grid = RuleList([number_field("g", 1, 30_000)], rules).grid(Layout { down: ["g"] })
+  expect grid.rows.size() == 30
+  for kg, heading in grid.rows.levels[0] {
+    expect heading.label == "{1000 * kg + 1} to {1000 * (kg + 1)}"
+    expect grid.cell(kg, 0)
+      == Cell { content: :single(kg), sources: [2 * kg, 2 * kg + 1], has_gap: false }
+  }
 }
 
 test "a list with no fields has one cell" {

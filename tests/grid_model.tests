@@ -1,7 +1,7 @@
 // Checks random grids against every input that they stand for.
 
 import random
-import rulegrid { Axis, Cell, Content, Layout, Rule, RuleList }
+import rulegrid { Axis, Cell, Content, Grid, Layout, Rule, RuleList }
 import ./model { Input, decider, headings_over, meets, outcome_of }
 import ./worlds { Scale, World }
 
@@ -37,7 +37,10 @@ test "a grid's cells and headings are true of every input" (seed: u64) {
   for (axis, names) in [(grid.rows, layout.down), (grid.columns, layout.across)] {
     check_tiling(axis, names, shown)
     check_merging(axis, rules, layout, shown)
+    check_wording(axis, world)
   }
+
+  check_chart(grid, layout)
 }
 
 fn plain_cell(rules: [Rule<Int>], inputs: [Input]) -> Cell<Int> {
@@ -86,4 +89,38 @@ fn check_merging(axis: Axis, rules: [Rule<Int>], layout: Layout, shown: [Input])
       }
     }
   }
+}
+
+fn check_wording(axis: Axis, world: World) {
+  for headings in axis.levels {
+    for heading in headings {
+      has_all = world.inputs.all(input => meets(input, [heading.condition]))
+      expect heading.label == if has_all { "any" } else { heading.condition.allowed.label() }
+      expect world.has_ends_of(heading.condition)
+    }
+  }
+}
+
+// Each line of the chart has its labels and its cells, in order. Examples check how they line up.
+fn check_chart(grid: Grid<Int>, layout: Layout) {
+  var expected = List<List<Text>>()
+  for level, name in layout.across {
+    expected.push(["{name}:"] + grid.columns.levels[level].map(heading => heading.label))
+  }
+
+  if not layout.down.is_empty() { expected.push(layout.down) }
+  for row, cells in grid.cells() {
+    starting = grid.rows.levels.flat_map(level => level.filter(heading => heading.lines.low == row))
+    expected.push(
+      starting.map(heading => heading.label) + cells.map(cell => match cell.content {
+        :single(outcome) => "{outcome}"
+        :mixed => "(mixed)"
+        :empty => "(empty)"
+      })
+    )
+  }
+
+  chart = grid.chart(outcome => "{outcome}")
+  expect chart.lines().map(line => line.words().list().join(" "))
+    == expected.map(line => line.join(" "))
 }

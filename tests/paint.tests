@@ -1,7 +1,7 @@
 import random
 import rulegrid {
-  Block, Layout, Rule, RuleList, Span, at_least, at_most, between, block, exactly, number_field,
-  one_cell, one_of,
+  Axis, Block, Layout, Rule, RuleList, Span, at_least, at_most, between, block, exactly,
+  number_field, one_cell, one_of,
 }
 import ./model { decider, headings_over, meets, outcome_of }
 import ./worlds { Scale, World }
@@ -114,4 +114,31 @@ test "each of a run of edits changes its own inputs, and removes the rules that 
 
     list = edited.list
   }
+}
+
+test "whole outer headings are painted by one rule, which names only the fields that it limits" (
+  seed: u64,
+) {
+  var rng = random.new(seed)
+  world = World(each(Scale.all), edit rng)
+  layout = world.random_layout(edit rng)
+  if not world.inputs.any(input => meets(input, layout.fixed)) { return }
+  grid = RuleList(world.fields(), world.random_rules(edit rng)).grid(layout)
+  rows = whole_headings(grid.rows, edit rng)
+  columns = whole_headings(grid.columns, edit rng)
+
+  edited = grid.paint(Block { rows, columns }, -1)
+  expect edited.added == 1
+  when = edited.list.rules[0].when
+  expect Set.of(when.map(condition => condition.field)).size == when.size
+  for condition in when {
+    expect world.has_ends_of(condition) and not world.inputs.all(input => meets(input, [condition]))
+  }
+}
+
+// The lines under a random run of the outermost headings.
+fn whole_headings(axis: Axis, edit rng: random.Rng) -> Span {
+  headings = axis.levels.first() else return Span { low: 0, high: 0 }
+  (a, b) = (rng.below(headings.size), rng.below(headings.size))
+  Span { low: headings[min(a, b)].lines.low, high: headings[max(a, b)].lines.high }
 }

@@ -153,3 +153,10 @@ fn World.random_conditions(self, edit rng: Rng, most: Int) -> List<Condition> {
     }
   })
 }
+
+// Whether each of the condition's ranges starts and stops at an input, and so within its field.
+pub fn World.has_ends_of(self, condition: Condition) -> Bool {
+  :ranges(spans) = condition.allowed else return true
+  values = @inputs.map(input => input[condition.field])
+  spans.all(span => values.has(:number(span.low)) and values.has(:number(span.high)))
+}

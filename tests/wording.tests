@@ -1,0 +1,66 @@
+// What people read: labels and messages.
+
+import rulegrid { Allowed, Layout, Problem, Span, at_least, between, one_of }
+import ./shipping { rates }
+
+fn read_number(text: Str) -> Int { text.to_int() else panic("not a number") }
+
+fn read_span(label: Str) -> Span {
+  (least, most) = (Int.min_value(), Int.max_value())
+  match label.words().list() {
+    ["any"] => Span { low: least, high: most }
+    ["up", "to", high] => Span { low: least, high: read_number(high) }
+    [low, "or", "more"] => Span { low: read_number(low), high: most }
+    [low, "to", high] => Span { low: read_number(low), high: read_number(high) }
+    else => Span { low: read_number(label), high: read_number(label) }
+  }
+}
+
+test "a label of ranges reads back as those ranges" (ends: [(Int, Int)]) {
+  spans = ends.map(((a, b)) => Span { low: min(a, b), high: max(a, b) })
+  label = Allowed.ranges(spans).label()
+  if spans.is_empty() {
+    expect label == "nothing"
+  } else {
+    expect label.split_text(", ").map(read_span) == spans
+  }
+}
+
+test "a label lists all of its choices" {
+  choices = List.filled_by(each(1..60), at => "zone {at}")
+  listed = Allowed.one_of(choices).label()
+  expect listed.split_text(", ").map(choice => "{choice}") == choices
+  expect Allowed.none_of(choices).label() == "any but {listed}"
+}
+
+test "a sole heading reads \"any\" only if no fixed condition narrows it" {
+  narrowed = rates().grid(Layout {
+    across: ["zone"],
+    down: ["kg"],
+    fixed: [one_of("zone", ["home"]), between("kg", 5, 99)],
+  })
+
+  expect narrowed.chart(price => "{price}") == "zone:    home\nkg\n5 to 30  5\n"
+
+  whole = rates().grid(Layout {
+    down: ["kg"],
+    fixed: [one_of("zone", ["home"]), one_of("member", ["no"]), at_least("kg", 0)],
+  })
+
+  expect whole.chart(price => "{price}") == "kg\nany  5\n"
+}
+
+fn message(problem: Problem) -> Text { "{problem}" }
+
+test message {
+  :repeated_field("kg")           => `the field "kg" is listed twice`
+  :repeated_choice("zone", "EU")  => `the field "zone" lists "EU" twice`
+  :no_values("kg")                => `the field "kg" has no possible values`
+  :unknown_choice("zone", "moon") => `the field "zone" has no choice called "moon"`
+  :wrong_kind("kg")               => `the field "kg" was given a number for a choice, or the reverse`
+  :backward_range("kg")           => `a range of the field "kg" ends before it starts`
+  :missing_value("kg")            => `the input has no value for the field "kg"`
+  :out_of_range("kg", 31)         => `31 is outside the range of the field "kg"`
+  :nothing_to_show                => "no input meets all of the fixed conditions"
+  :outside_grid                   => "the block has no cells, or goes outside the grid"
+}
