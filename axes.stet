@@ -10,11 +10,7 @@ pub type Axis {
 }
 
 // The number of lines. An axis with no fields has one.
-pub fn Axis.size(self) -> Size {
-  claim result == @lines.size
-
-  @lines.size
-}
+pub fn Axis.size(self) -> Size { @lines.size }
 
 // Neighbors under the same outer headings share a heading just if they agree and aren't kept apart.
 spec fn RuleList.merges_what_agrees(self, axis: Axis, layout: Layout) -> Bool {

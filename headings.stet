@@ -14,7 +14,7 @@ pub data Heading {
 spec fn Schema.has_true_headings(self, axis: Axis, names: [Text], fixed: [Condition]) -> Bool {
   axis.levels.size == names.size
     and (every level, headings in axis.levels {
-      span_each_line_once(headings, axis.lines.size) and every heading in headings {
+      span_each_line_once(headings, axis.size()) and every heading in headings {
         heading.condition.field == names[level] and every at, line in axis.lines {
           if heading.is_over(at) {
             any field in 0..@fields.size { @describes(heading, field, line) }
