@@ -175,11 +175,6 @@ fn cuts_among<Outcome: Owned + Equal>(
 
   // Only the values on either side of some set's edge can disagree.
   sets = rules.map(rule => rule.values) + kept
-  prove every a: Int, b: Int {
-    agree_everywhere(rules, area, a, b)
-      or any rule in rules { rule.values.has(a) != rule.values.has(b) }
-  }
-
   var neighbors = side.neighbors_across(sets)
   neighbors.retain(((below, above)) => {
     kept.any(values => values.contains(below) != values.contains(above))
@@ -196,7 +191,7 @@ fn RuleList.split_rules(self, area: Space, field: Size) -> List<SplitRule<Outcom
 
   var rules = List<SplitRule<Outcome>>()
   for at in 0..@rules.size {
-    invariant every rule in rules { 0 <= rule.position < at }
+    // The rules that have been split decide just the inputs that their originals do.
     invariant every point: List<Int> {
       if area.has(point) {
         if first_match(rules, point[field], point) is some(first) {

@@ -85,14 +85,6 @@ pub fn RuleList.grid(self, layout: Layout) -> Grid<Outcome> fails Problem {
   proof headings_are_true(@schema, columns, view, layout.across, layout.fixed)
   proof axis_is_merged(self, rows, view, keep_apart, layout)
   proof axis_is_merged(self, columns, view, keep_apart, layout)
-  prove every field in down { not across.has(field) } by {
-    prove every i in 0..across.size {
-      every j in 0..down.size {
-        (layout.across + layout.down)[i] != (layout.across + layout.down)[across.size + j]
-          and across[i] != down[j]
-      }
-    }
-  }
 
   prove every row in rows.lines {
     every column in columns.lines { row.crosses(column) }

@@ -95,7 +95,6 @@ pub proof fn side_is_within(space: Space, region: Region, field: Int, value: Int
   if space.sides[field].has(value) {
     point = space.corner().with_item_at(field, value)
     prove space.has(point)
-    prove region.has(point)
   }
 }
 
@@ -112,7 +111,6 @@ pub proof fn sides_are_parts(part: Space, whole: Space) {
   } by {
     point = part.corner().with_item_at(field, value)
     prove part.has(point)
-    prove whole.has(point)
   }
 }
 

@@ -45,7 +45,6 @@ pub fn ValueSet.new(spans: [Span]) -> ValueSet {
   sorted = spans.sorted_by(span => span.low)
   var merged = List<Span>()
   for at, span in sorted {
-    invariant is_tidy(merged)
     invariant every value: Int { in_spans(merged, value) == in_spans(sorted[..at], value) }
     invariant if at < sorted.size {
       every done in merged { done.low <= sorted[at].low }
@@ -107,7 +106,6 @@ pub fn ValueSet.is_within(self, other: ValueSet) -> Bool {
   for span in @spans {
     prove @has(span.high) and @has(span.low)
     around = other.spans.get(other.first_reaching(span.high)) else return false
-    prove other.has(span.high) == (around.low <= span.high)
     prove if span.low < around.low <= span.high {
       @has(around.low - 1) and not other.has(around.low - 1)
     }
@@ -244,9 +242,6 @@ pub fn ValueSet.neighbors_across(self, sets: [ValueSet]) -> List<(Int, Int)> {
   }
 
   edges = sets.flat_map(set => set.edges())
-  prove every set in sets {
-    every edge in set.edges() { edges.has(edge) }
-  }
 
   prove every a: Int, b: Int {
     every set in sets {
@@ -263,9 +258,7 @@ pub fn ValueSet.neighbors_across(self, sets: [ValueSet]) -> List<(Int, Int)> {
     }
   }
 
-  spec found = pairs
   var neighbors = pairs.sorted()
   neighbors.dedup()
-  prove every pair in found { neighbors.has(pair) }
   neighbors
 }

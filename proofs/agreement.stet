@@ -32,7 +32,6 @@ proof fn split_rules_agree<Outcome: Owned + Copy + Equal>(
       from = point.with_item_at(field, a)
       to = point.with_item_at(field, b)
       prove area.has(from) and area.has(to) and differ_only_in(field, from, to)
-      prove list.treats_alike(from, to)
       prove agree_at(rules, a, b, from)
       field_is_ignored(rules, field, point, from)
     }
@@ -53,9 +52,5 @@ proof fn field_is_ignored<Outcome: Owned>(
     every value: Int {
       first_match(rules, value, from) == first_match(rules, value, to)
     }
-  }
-
-  if differ_only_in(field, from, to) {
-    prove every rule in rules { rule.rest.has(from) == rule.rest.has(to) }
   }
 }

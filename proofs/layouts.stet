@@ -32,15 +32,9 @@ proof fn heading_means_side(
     }
 
   prove any heading in headings { heading.is_over(line) }
-  prove field < point.size and field < lines[line].sides.size
-  prove schema.fields.find_where(each => each.name == schema.fields[field].name) == field
-  prove every heading in headings {
-    if heading.is_over(line) {
-      schema.meets(point, heading.condition) == lines[line].sides[field].has(point[field])
-    }
-  }
 }
 
+// The same, for all of a line's headings down to some depth.
 proof fn headings_mean_sides(
   schema: Schema,
   axis: Axis,
@@ -102,8 +96,6 @@ proof fn headings_are_true(
     }
   } by {
     headings_mean_sides(schema, axis, view, fixed, axis.levels.size, line, point)
-    prove axis.lines[line].has(point)
-      == (view.has(point) and axis.lines[line].has_in(axis.fields, point))
   }
 }
 
@@ -123,7 +115,6 @@ proof fn band_is_cut_deeper<Outcome: Owned + Copy + Equal>(
   require list.is_band(band.sides[fields[depth]].value, line, fields[depth], keep_apart)
   claim list.is_cut_to(depth + 1, band, view, fields, keep_apart)
 
-  prove band.narrows(view, fields[..depth + 1])
   prove every level in 0..depth {
     fields[level] < line.sides.size and band.sides[fields[level]] == line.sides[fields[level]]
   }
@@ -134,15 +125,9 @@ proof fn band_is_cut_deeper<Outcome: Owned + Copy + Equal>(
     }
   }
 
-  prove every level in 0..depth { list.is_banded_at(level, band, view, fields, keep_apart) } by {
-    prove list.is_banded_at(level, line, view, fields, keep_apart)
-  }
-
   prove every point: List<Int> {
     line.has(point) == (view.has(point) and line.has_in(fields[..depth], point))
   }
-
-  prove list.is_banded_at(depth, band, view, fields, keep_apart)
 }
 
 spec fn Schema.are_limits_of(self, limits: [Limit], conditions: [Condition]) -> Bool {
@@ -150,6 +135,7 @@ spec fn Schema.are_limits_of(self, limits: [Limit], conditions: [Condition]) -> 
     and every at, limit in limits { @says(conditions[at], limit.field, limit.values) }
 }
 
+// The limits keep two values apart just if the conditions that they were made from do.
 proof fn limits_keep_apart(
   schema: Schema,
   limits: [Limit],
@@ -162,16 +148,9 @@ proof fn limits_keep_apart(
   claim if schema.inputs.sides[field].has(a) and schema.inputs.sides[field].has(b) {
     are_kept_apart(limits, field, a, b) == schema.fields[field].is_told_apart(conditions, a, b)
   }
-
-  prove every at, limit in limits {
-    (limit.field == field) == (conditions[at].field == schema.fields[field].name)
-  }
-
-  prove every at, condition in conditions {
-    schema.says(condition, limits[at].field, limits[at].values)
-  }
 }
 
+// A condition that allows a band's values has merged the neighbors that it should.
 proof fn band_is_merged<Outcome: Owned + Copy + Equal>(
   list: RuleList<Outcome>,
   condition: Condition,
@@ -189,7 +168,6 @@ proof fn band_is_merged<Outcome: Owned + Copy + Equal>(
 
   if area.is_part_of(list.schema.inputs) and list.is_band(values, area, field, limits) {
     space.sides_are_parts(area, list.schema.inputs)
-    prove area.sides[field].is_part_of(list.schema.inputs.sides[field].value)
     prove every a: Int, b: Int {
       if area.sides[field].has(a) and area.sides[field].has(b) {
         are_kept_apart(limits, field, a, b)
@@ -201,6 +179,7 @@ proof fn band_is_merged<Outcome: Owned + Copy + Equal>(
   }
 }
 
+// The area that a heading's band was cut from is the one under its outer headings.
 proof fn heading_is_merged<Outcome: Owned + Copy + Equal>(
   list: RuleList<Outcome>,
   axis: Axis,
@@ -217,9 +196,7 @@ proof fn heading_is_merged<Outcome: Owned + Copy + Equal>(
   heading = axis.levels[level][at]
   field = axis.fields[level]
   first = heading.lines.low
-  prove 0 <= first < axis.lines.size and heading.is_over(first)
   line = axis.lines[first]
-  prove list.schema.describes(heading, field, line)
   prove list.is_banded_at(level, line, view, axis.fields, limits)
   prove every point: List<Int> {
     list.schema.is_under(point, layout.fixed, axis.levels[..level], first)
