@@ -3,7 +3,8 @@
 
 pub module
 
-part axes, cells, chart, cuts, fields, grid, headings, overrides, paint, problems, rules, wording
+part agreement, axes, cells, chart, cuts, fields, grid, headings, overrides, paint, problems
+part rules, wording
 part proofs/agreement, proofs/layouts
 
 import unicode
