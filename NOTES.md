@@ -13,10 +13,12 @@
 3. Painting gives the painted cells' inputs the new outcome, and changes no other input's outcome, even one that isn't on the grid.
 4. Painting removes the rules that it leaves with nothing to decide. My other rules stay as I wrote them, in their order.
 5. Every input that has the fixed values is in exactly one cell.
-6. Neighbors under one heading are apart only if they disagree, or if I asked to keep them apart.
+6. Neighbors under one heading are apart exactly when they disagree, or I asked to keep them apart.
+7. A cell's headings and the fixed conditions tell me exactly which inputs it stands for. A heading only says "any" for all of its field's values.
+8. A valid rule list, input, layout or block is never refused.
 
 ## Other rules that a user would notice
-- An inner field is cut afresh under each outer heading, and reads "any" where it doesn't matter.
+- An inner field is cut afresh under each outer heading, and reads "any" where it doesn't matter, unless a fixed condition narrows it.
 - Choices keep the order that their field gives them, and only neighbors in that order merge.
 - A field may be fixed and also go across or down, which narrows its headings. It may not go across or down twice.
 - Fixed conditions that no input meets are refused. A rule that no input meets is accepted, and so is a condition that goes past its field's range, but a range that ends before it starts is refused.
