@@ -1,0 +1,18 @@
+#!/bin/sh
+# Releases a program that has added this package, as a user's would. Such a release proves some of
+# the package's claims again, and by stricter rules than the package's own `stet prove` does.
+set -eu
+
+package=$PWD
+scratch=$(mktemp -d)
+trap 'rm -rf "$scratch"' EXIT
+
+cd "$scratch"
+stet new user tool empty
+cd user
+stet add "$package" local/rulegrid
+rm -f src/main.tests
+sed 's|^import rulegrid|import local/rulegrid|' "$package/demo/main.stet" > src/main.stet
+stet check --fix
+stet release
+out/* | grep -q '^Removed heavy EU$'
