@@ -12,7 +12,11 @@ stet new user tool empty
 cd user
 stet add "$package" local/rulegrid
 rm -f src/main.tests
-sed 's|^import rulegrid|import local/rulegrid|' "$package/demo/main.stet" > src/main.stet
+for file in demo/main.stet test/importer/promises.stet; do
+  sed 's|^import rulegrid|import local/rulegrid|' "$package/$file" > "src/$(basename "$file")"
+done
+
 stet check --fix
+stet prove
 stet release
 out/* | grep -q '^Removed heavy EU$'
