@@ -25,8 +25,9 @@ pub spec fn is_rising(numbers: [Int]) -> Bool {
   }
 }
 
+// This mustn't call `Span.has`, or an importer would have to prove that the value fits in an Int.
 pub spec fn in_spans(spans: [Span], value: Int) -> Bool {
-  any span in spans { span.has(value) }
+  any span in spans { span.low <= value <= span.high }
 }
 
 pub spec fn ValueSet.has(self, value: Int) -> Bool { in_spans(@spans, value) }

@@ -19,4 +19,4 @@ done
 stet check --fix
 stet prove
 stet release
-out/* | grep -q '^Removed heavy EU$'
+out/main | grep -q '^Removed heavy EU$'
