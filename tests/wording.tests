@@ -1,6 +1,8 @@
 // What people read: labels and messages.
 
-import rulegrid { Allowed, Layout, Problem, Span, at_least, between, one_of }
+import rulegrid {
+  Allowed, Layout, Problem, Rule, RuleList, Span, at_least, between, choice_field, one_of,
+}
 import ./shipping { rates }
 
 fn read_number(text: Str) -> Int { text.to_int() else panic("not a number") }
@@ -48,6 +50,19 @@ test "a sole heading reads \"any\" only if no fixed condition narrows it" {
   })
 
   expect whole.chart(price => "{price}") == "kg\nany  5\n"
+}
+
+test "a choice's heading can't be taken for all choices, for two, or for its neighbor's" {
+  plans: List<Text> = ["gold", "", "any", "gold, silver"]
+  rules = List.filled_by(plans.size, at => Rule {
+    name: "",
+    when: [one_of("plan", [plans[at]])],
+    outcome: at,
+  })
+
+  grid = RuleList([choice_field("plan", plans)], rules).grid(Layout { down: ["plan"] })
+  expect grid.chart(price => "{price}").lines()
+    == [`plan`, `gold            0`, `""              1`, `"any"           2`, `"gold, silver"  3`]
 }
 
 fn message(problem: Problem) -> Text { "{problem}" }
