@@ -56,8 +56,8 @@ spec fn span_each_line_once(headings: [Heading], size: Int) -> Bool {
     }
 }
 
-// The heading allows just the values that the field has in the line. It's labeled "any" if those
-// are all that the field can hold, and otherwise it lists them.
+// The heading allows just the values that the field has in the line. It's labeled "any" just if
+// those are all that the field can hold, and otherwise it lists them.
 spec fn Schema.describes(self, heading: Heading, field: Int, line: Space) -> Bool {
   0 <= field < line.sides.size
     and heading.condition.fits(@fields)
@@ -65,7 +65,7 @@ spec fn Schema.describes(self, heading: Heading, field: Int, line: Space) -> Boo
     and if @inputs.sides[field].is_part_of(line.sides[field].value) {
       heading.label == "any"
     } else {
-      heading.label == heading.condition.allowed.label()
+      heading.label != "any" and heading.label == heading.condition.allowed.label()
     }
 }
 

@@ -1,5 +1,8 @@
 // What people read: labels and messages.
 
+import json
+import random
+import unicode
 import rulegrid {
   Allowed, Layout, Problem, Rule, RuleList, Span, at_least, between, choice_field, one_of,
 }
@@ -25,6 +28,62 @@ test "a label of ranges reads back as those ranges" (ends: [(Int, Int)]) {
     expect label == "nothing"
   } else {
     expect label.split_text(", ").map(read_span) == spans
+  }
+}
+
+// Reads a list of choices as a person would, who sees no whitespace that's outside quotes as more
+// than a gap between words.
+fn read_choices(label: Str) -> List<Text> {
+  var parts: List<Text> = [""], is_quoted = false, is_escaped = false
+  for c in label.chars {
+    if c == ',' and not is_quoted { parts.push("") } else { parts[parts.size - 1].push_char(c) }
+    if c == '"' and not is_escaped { is_quoted = not is_quoted }
+    is_escaped = is_quoted and c == '\\' and not is_escaped
+  }
+
+  parts.filter(part => unicode.display_width(unicode.trim(part)) > 0).map(part => {
+    if part.trim().starts_with(`"`) {
+      json.decode<Text>(part)
+    } else {
+      unicode.words(part).join(" ")
+    }
+  })
+}
+
+fn read_allowed(label: Str) -> Allowed {
+  if label == "any" { return :none_of([]) }
+  if label == "nothing" { return :one_of([]) }
+  if label.strip_prefix("any but ") is some(rest) { return :none_of(read_choices(rest)) }
+  :one_of(read_choices(label))
+}
+
+test "a label of choices reads back as those choices, whatever they're called" (
+  seed: u64,
+  other: Text,
+) {
+  var rng = random.new(seed)
+  pieces: List<Text> = [
+    "any",
+    " but ",
+    "nothing",
+    "EU",
+    ",",
+    " ",
+    `"`,
+    `\`,
+    "\n",
+    "\u{a0}",
+    "\u{200b}",
+    other,
+  ]
+  for _ in 0..30 {
+    choices = List.filled_by(rng.below(4), _ => {
+      List.filled_by(rng.below(4), _ => pieces[rng.below(pieces.size)]).join("")
+    })
+
+    for allowed in [Allowed.one_of(choices), Allowed.none_of(choices)] {
+      expect read_allowed(allowed.label()) == allowed
+    }
   }
 }
 
