@@ -20,6 +20,7 @@
 ## Other rules that a user would notice
 - An inner field is cut afresh under each outer heading, and reads "any" where it doesn't matter, unless a fixed condition narrows it.
 - Choices keep the order that their field gives them, and only neighbors in that order merge.
+- A label quotes a choice, as JSON would, if it could be misread: "any", "nothing", one that starts with "any but", a blank one, or one with a comma, a quote, a control character or odd spacing.
 - A field may be fixed and also go across or down, which narrows its headings. It may not go across or down twice.
 - Fixed conditions that no input meets are refused. A rule that no input meets is accepted, and so is a condition that goes past its field's range, but a range that ends before it starts is refused.
 - An input needs a value in range for every field, and its other entries are ignored.

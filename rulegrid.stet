@@ -7,6 +7,7 @@ part agreement, axes, cells, chart, cuts, fields, grid, headings, overrides, pai
 part rules, wording
 part proofs/agreement, proofs/layouts
 
+import json
 import unicode
 import ./core/search { find_uncovered, is_covered, overlapping }
 import ./core/space { Limit, Region, Space, count_holding, differ_only_in, in_any, joined_along }

@@ -71,9 +71,22 @@ pub fn Allowed.label(self) -> Text {
     :ranges([]) | :one_of([]) => "nothing"
     :none_of([]) => "any"
     :ranges(spans) => spans.map(span_label).join(", ")
-    :one_of(choices) => choices.join(", ")
-    :none_of(choices) => "any but {choices.join(", ")}"
+    :one_of(choices) => choices.map(choice_label).join(", ")
+    :none_of(choices) => "any but {choices.map(choice_label).join(", ")}"
   }
+}
+
+fn choice_label(choice: Text) -> Text {
+  if could_be_misread(choice) { json.quote(choice) } else { choice }
+}
+
+// Whether it looks like a label's own words or punctuation, or has parts that can't be seen.
+fn could_be_misread(choice: Str) -> Bool {
+  choice is "any" | "nothing"
+    or choice.starts_with("any but ")
+    or choice.chars.any(c => c is ',' | '"' or c.is_unsafe_to_print())
+    or unicode.display_width(choice) == 0
+    or unicode.words(choice).join(" ") != choice
 }
 
 fn span_label(span: Span) -> Text {
