@@ -1,11 +1,54 @@
 // Lists of a real rate chart's size. Work that grows too fast runs into the limit on a test's
 // steps.
 
-import rulegrid { Layout, Rule, RuleList, at_most, block, number_field }
+import rulegrid {
+  Condition, Layout, Rule, RuleList, at_least, at_most, between, block, number_field,
+}
 
 test "two thousand \"up to\" weights can be shown and painted" {
   rules = List.filled_by(2000, at => Rule { name: "", when: [at_most("kg", at + 1)], outcome: at })
   grid = RuleList([number_field("kg", 1, 2000)], rules).grid(Layout { down: ["kg"] })
   expect grid.cells().map(row => row[0].sources) == List.filled_by(2000, at => [at].list())
   expect grid.paint(block((0, 0), (9, 0)), -1).removed == List.filled_by(10, at => at)
+}
+
+type Wording = up_to | or_more | within
+
+// Each tier has all of the values of the one before it.
+fn Wording.tier(self, field: Str, at: Int) -> Condition {
+  match self {
+    :up_to => at_most(field, at)
+    :or_more => at_least(field, -at)
+    :within => between(field, -at, at)
+  }
+}
+
+test "tiers stay quick, however they're worded and whichever fields are shown" {
+  (wording, height, width, is_b_shown) = each(
+    (Wording.up_to, 70, 70, true),
+    (Wording.or_more, 3000, 1, true),
+    (Wording.within, 1500, 2, false),
+    (Wording.within, 60, 60, false),
+    (Wording.or_more, 2, 1500, false),
+  )
+
+  // Pairs of tiers share a price, so they merge.
+  rules = List.filled_by(height * width, at => Rule {
+    name: "",
+    when: [wording.tier("a", at / width), wording.tier("b", at % width)],
+    outcome: at / width / 2 + at % width / 2,
+  })
+
+  grid = RuleList([number_field("a"), number_field("b")], rules).grid(Layout {
+    down: ["a"],
+    across: if is_b_shown { ["b"] } else { [] },
+    fixed: rules[rules.size - 1].when,
+  })
+
+  expect grid.rows.size() == if wording is :within { height - 1 } else { height / 2 }
+  sources = grid.cells().flat_map(row => row.flat_map(cell => cell.sources))
+  expect Set.of(sources).size == rules.size
+
+  all = block((0, 0), (grid.rows.size() - 1, grid.columns.size() - 1))
+  expect grid.paint(all, -1).removed.size == rules.size
 }
