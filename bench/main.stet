@@ -2,8 +2,8 @@
 
 import random { Rng }
 import rulegrid {
-  Condition, Field, Grid, Layout, Rule, RuleList, Value, between, block, choice_field, exactly,
-  number_field, one_of,
+  Condition, Field, Grid, Layout, Rule, RuleList, Value, at_most, between, block, choice_field,
+  exactly, number_field, one_of,
 }
 
 // Rules that each limit three fields at random, so that they overlap in every way.
@@ -37,6 +37,18 @@ fn full_table(zones: Size, weights: Size) -> RuleList<Int> {
     ],
     rules,
   )
+}
+
+// A table that's written with "up to", so each rule overlaps all of the others. Pairs of rows and
+// of columns agree.
+fn tiers(width: Size, height: Size) -> RuleList<Int> {
+  rules = List.filled_by(width * height, at => Rule {
+    name: "",
+    when: [at_most("f0", at % width), at_most("f1", at / width)],
+    outcome: at % width / 2 + at / width / 2,
+  })
+
+  RuleList([number_field("f0"), number_field("f1")], rules)
 }
 
 // Exceptions that each have two fields to themselves, and then a table that leaves no gap. A search
@@ -99,6 +111,8 @@ fn main() {
   measure("200 rules, 30 flags", tangle(200, 30, 2))
   measure("2,500 rules in a table", full_table(50, 50))
   measure("2,500 rules in a row", full_table(2500, 1))
+  measure("2,500 tiers in a table", tiers(50, 50))
+  measure("2,500 tiers in a row", tiers(2500, 1))
   measure("1,000 rules, 6 fields", tangle(1000, 6, 20))
   measure("200 rules, 20 fields", tangle(200, 20, 20))
   measure("32 exceptions, table of 8", exceptions_then_table(32, 2))

@@ -17,6 +17,12 @@ pub fn find_uncovered(whole: Space, covers: [Frozen<Region>]) -> List<Int>? {
     }
   }
 
+  // Of tiers such as "up to 1" and "up to 2", the last is the widest, and is often enough by
+  // itself.
+  for cover in reverse covers {
+    if cover.limits.all(limit => whole.is_within(limit)) { return none }
+  }
+
   nearby = overlapping(whole, covers)
   var pending: List<Space> = [whole], finishes = List.filled(nearby.size, 0)
   while pending.pop() is some(part) {
@@ -48,7 +54,8 @@ pub fn overlapping(part: Space, covers: [Frozen<Region>]) -> List<Frozen<Region>
 // Picks an overlapping cover to take away. Any would give the right answer, but the choice is what
 // keeps the search short. One that leaves a single piece adds no work. Otherwise it favors those
 // that leave few pieces and have often finished a part off, or it would try every combination of
-// covers that have nothing to do with why the space is covered.
+// covers that have nothing to do with why the space is covered. A tie goes to the last, so that
+// tiers are taken away all at once.
 fn best_cover(part: Space, covers: [Frozen<Region>], finishes: [Int]) -> Int? {
   claim if result is none {
     every point: List<Int> { not (part.has(point) and is_covered(covers, point)) }
@@ -60,7 +67,7 @@ fn best_cover(part: Space, covers: [Frozen<Region>], finishes: [Int]) -> Int? {
     pieces = cover.limits.count(limit => not part.is_within(limit))
     if pieces == 0 { return at }
     score = F64(pieces - 1) / F64(finishes[at] + 1)
-    if best is none or score < lowest {
+    if best is none or score <= lowest {
       best = at
       lowest = score
     }
