@@ -2,7 +2,8 @@
 // steps.
 
 import rulegrid {
-  Condition, Layout, Rule, RuleList, at_least, at_most, between, block, number_field,
+  Condition, Layout, Rule, RuleList, at_least, at_most, between, block, choice_field, number_field,
+  one_cell, one_of,
 }
 
 test "two thousand \"up to\" weights can be shown and painted" {
@@ -51,4 +52,18 @@ test "tiers stay quick, however they're worded and whichever fields are shown" {
 
   all = block((0, 0), (grid.rows.size() - 1, grid.columns.size() - 1))
   expect grid.paint(all, -1).removed.size == rules.size
+}
+
+fn postcodes(count: Size) -> List<Text> { List.filled_by(count, at => "{1_000_000 + at}") }
+
+test "zones that list 200,000 postcodes can be loaded and painted" {
+  all = postcodes(200_000)
+  rules = List.filled_by(8, zone => Rule {
+    name: "",
+    when: [one_of("to", all[25_000 * zone..25_000 * (zone + 1)])],
+    outcome: zone,
+  })
+
+  grid = RuleList([choice_field("to", all)], rules).grid(Layout { down: ["to"] })
+  expect grid.paint(one_cell(7, 0), -1).removed == [7]
 }
