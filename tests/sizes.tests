@@ -2,8 +2,8 @@
 // steps.
 
 import rulegrid {
-  Condition, Layout, Rule, RuleList, at_least, at_most, between, block, choice_field, number_field,
-  one_cell, one_of,
+  Condition, Layout, Rule, RuleList, Value, at_least, at_most, between, block, choice_field,
+  none_of, number_field, one_cell, one_of,
 }
 
 test "two thousand \"up to\" weights can be shown and painted" {
@@ -66,4 +66,25 @@ test "zones that list 200,000 postcodes can be loaded and painted" {
 
   grid = RuleList([choice_field("to", all)], rules).grid(Layout { down: ["to"] })
   expect grid.paint(one_cell(7, 0), -1).removed == [7]
+}
+
+test "no call goes through all of a field's choices for each one of them" {
+  // The zones take turns, so each postcode has a heading of its own.
+  all = postcodes(200_000)
+  rules = List.filled_by(2, zone => Rule {
+    name: "",
+    when: [none_of("to", List.filled_by(all.size / 2, at => all[2 * at + 1 - zone]))],
+    outcome: zone,
+  })
+
+  list = RuleList([choice_field("to", all)], rules)
+  grid = list.grid(Layout { down: ["to"] })
+  for row, postcode in all {
+    expect grid.rows.levels[0][row].label == postcode
+    expect grid.conditions(row, 0) == [one_of("to", [postcode])]
+    expect grid.cell(row, 0).content == :single(row % 2)
+    expect list.decide(Map<Text, Value>.of_pairs([("to", :choice(postcode))]))?.outcome == row % 2
+  }
+
+  expect grid.paint(block((1, 0), (all.size - 1, 0)), -1).removed == [1]
 }
