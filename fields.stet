@@ -61,8 +61,9 @@ pub fn none_of(field: Str, take choices: List<Text>) -> Condition {
 
 // Fields that have been checked. An input is a point in `inputs`, with a code for each field: a
 // number is its own code, and a choice's code is its position.
-type Schema { fields: List<Field>, inputs: Space }
-  claim @inputs.sides.size == @fields.size
+type Schema { fields: List<Field>, inputs: Space, indexes: List<ChoiceIndex> }
+  claim @inputs.sides.size == @fields.size and @indexes.size == @fields.size
+  claim every at, field in @fields { field.is_indexed_by(@indexes[at]) }
   claim are_distinct(@fields.map(field => field.name))
   claim every field in @fields { field.is_valid() }
   claim every at, field in @fields {
@@ -70,6 +71,17 @@ type Schema { fields: List<Field>, inputs: Space }
       @inputs.sides[at].has(code) == (field.value_of(code) is not none)
     }
   }
+
+// The code of each of a field's choices.
+type ChoiceIndex = Map<Text, Int>
+
+spec fn Field.is_indexed_by(self, index: ChoiceIndex) -> Bool {
+  if @domain is :choices(choices) {
+    every choice: Text { index.get(choice) == choices.find(choice) }
+  } else {
+    true
+  }
+}
 
 spec fn are_distinct(names: [Text]) -> Bool {
   every j in 0..names.size {
@@ -155,7 +167,24 @@ fn Schema.new(take fields: List<Field>) -> Schema {
 
   if repeated(fields.map(field => field.name)) is some(name) { fail Problem.repeated_field(name) }
   inputs = Space(fields.map(field => field.all_codes()))
-  Schema { fields, inputs }
+  indexes = fields.map(field => field.index())
+  Schema { fields, inputs, indexes }
+}
+
+fn Field.index(self) -> ChoiceIndex {
+  proved require @has_distinct_choices()
+  claim @is_indexed_by(result)
+
+  var index = Map<Text, Int>()
+  if @domain is :choices(choices) {
+    for code, choice in choices {
+      invariant every other: Text { index.get(other) == choices[..code].find(other) }
+
+      index[choice] = code
+    }
+  }
+
+  index
 }
 
 fn repeated(names: [Text]) -> Text? {
@@ -216,11 +245,11 @@ fn Schema.limit_of(self, condition: Condition) -> Limit {
   }
 
   field = @position_of(condition.field)
-  Limit { field, values: @fields[field].codes_of(condition.allowed) }
+  Limit { field, values: @fields[field].codes_of(condition.allowed, @indexes[field]) }
 }
 
-fn Field.codes_of(self, allowed: Allowed) -> ValueSet {
-  proved require @has_distinct_choices()
+fn Field.codes_of(self, allowed: Allowed, index: ChoiceIndex) -> ValueSet {
+  proved require @has_distinct_choices() and @is_indexed_by(index)
   claim succeeds == @accepts(allowed)
   claim if succeeds {
     every code: Int {
@@ -234,15 +263,15 @@ fn Field.codes_of(self, allowed: Allowed) -> ValueSet {
       if spans.any(span => span.low > span.high) { fail Problem.backward_range(@name) }
       ValueSet(spans)
     }
-    :one_of(choices) => @codes_of_choices(choices)
-    :none_of(choices) => @codes_of_choices(choices).complement()
+    :one_of(choices) => @codes_of_choices(choices, index)
+    :none_of(choices) => @codes_of_choices(choices, index).complement()
   }
 }
 
-fn Field.codes_of_choices(self, wanted: [Text]) -> ValueSet {
-  :choices(choices) = @domain else fail Problem.wrong_kind(@name)
+fn Field.codes_of_choices(self, wanted: [Text], index: ChoiceIndex) -> ValueSet {
+  if @domain is not :choices(_) { fail Problem.wrong_kind(@name) }
   ValueSet(wanted.map(choice => {
-    code = choices.find(choice) else fail Problem.unknown_choice(@name, choice)
+    code = index.get(choice) else fail Problem.unknown_choice(@name, choice)
     Span { low: code, high: code }
   }))
 }
@@ -258,13 +287,17 @@ fn Schema.point_of(self, input: Map<Text, Value>) -> List<Int> {
     if @is_point_of(point, input) { succeeds and result == point }
   }
 
-  @fields.map(
-    field => field.code_of(input.get(field.name) else fail Problem.missing_value(field.name))
-  )
+  var codes = List<Int>()
+  for at, field in @fields {
+    value = input.get(field.name) else fail Problem.missing_value(field.name)
+    codes.push(field.code_of(value, @indexes[at]))
+  }
+
+  codes
 }
 
-fn Field.code_of(self, value: Value) -> Int {
-  proved require @has_distinct_choices()
+fn Field.code_of(self, value: Value, index: ChoiceIndex) -> Int {
+  proved require @has_distinct_choices() and @is_indexed_by(index)
   claim if succeeds { @value_of(result) == value }
   claim every code: Int {
     if @value_of(code) == value { succeeds and result == code }
@@ -277,8 +310,8 @@ fn Field.code_of(self, value: Value) -> Int {
       number
     }
     :choice(choice) => {
-      :choices(choices) = @domain else fail Problem.wrong_kind(@name)
-      choices.find(choice) else fail Problem.unknown_choice(@name, choice)
+      if @domain is not :choices(_) { fail Problem.wrong_kind(@name) }
+      index.get(choice) else fail Problem.unknown_choice(@name, choice)
     }
   }
 }

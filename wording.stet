@@ -50,16 +50,7 @@ fn Field.allowing(self, codes: ValueSet) -> Allowed {
   }
 
   :choices(choices) = @domain else return :ranges(codes.spans)
-  var chosen = List<Text>()
-  for at, choice in choices {
-    invariant every code in 0..choices.size {
-      chosen.has(choices[code]) == (code < at and codes.has(code))
-    }
-
-    if codes.contains(at) { chosen.push(choice) }
-  }
-
-  :one_of(chosen)
+  :one_of(codes.spans.flat_map(span => copy choices[span.low..=span.high]))
 }
 
 // In English, as in "kg: 3 to 10". These types aren't Shown, since callers then couldn't save them

@@ -128,7 +128,8 @@ fn ValueSet.first_reaching(self, value: Int) -> Int {
 pub fn ValueSet.intersection(self, other: ValueSet) -> ValueSet {
   claim every value: Int { result.has(value) == (@has(value) and other.has(value)) }
 
-  var spans = List<Span>(), i = 0, j = 0
+  lowest = @lowest() else return self
+  var spans = List<Span>(), i = 0, j = other.first_reaching(lowest)
   while i < @spans.size and j < other.spans.size {
     invariant if i < @spans.size and j < other.spans.size {
       every done in spans { done.high + 1 < max(@spans[i].low, other.spans[j].low) }
