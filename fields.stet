@@ -8,10 +8,17 @@ pub data Field { name: Text, domain: Domain }
 pub type Domain = numbers(Span) | choices(List<Text>)
 
 pub fn number_field(name: Str, low: Int = Int.min_value(), high: Int = Int.max_value()) -> Field {
+  claim result.name == name
+  claim every n: Int {
+    (result.value_of(n) == some(:number(n))) == (low <= n <= high)
+  }
+
   Field { name, domain: :numbers(Span { low, high }) }
 }
 
 pub fn choice_field(name: Str, take choices: List<Text>) -> Field {
+  claim result.name == name and result.domain is :choices(listed) and listed == old choices
+
   Field { name, domain: :choices(choices) }
 }
 
@@ -22,40 +29,48 @@ pub data Condition { field: Text, allowed: Allowed }
 
 pub type Allowed = ranges(List<Span>) | one_of(List<Text>) | none_of(List<Text>)
 
-spec fn Condition.passes(self, field: Str, number: Int) -> Bool {
-  @field == field and @allowed.has(:number(number))
+spec fn Condition.passes(self, field: Str, value: Value) -> Bool {
+  @field == field and @allowed.has(value)
 }
 
 // Both ends are included.
 pub fn between(field: Str, low: Int, high: Int) -> Condition {
-  claim every n: Int { result.passes(field, n) == (low <= n <= high) }
+  claim every n: Int { result.passes(field, :number(n)) == (low <= n <= high) }
 
   Condition { field, allowed: :ranges([Span { low, high }]) }
 }
 
 pub fn at_least(field: Str, low: Int) -> Condition {
-  claim every n: Int { result.passes(field, n) == (n >= low) }
+  claim every n: Int { result.passes(field, :number(n)) == (n >= low) }
 
   between(field, low, Int.max_value())
 }
 
 pub fn at_most(field: Str, high: Int) -> Condition {
-  claim every n: Int { result.passes(field, n) == (n <= high) }
+  claim every n: Int { result.passes(field, :number(n)) == (n <= high) }
 
   between(field, Int.min_value(), high)
 }
 
 pub fn exactly(field: Str, number: Int) -> Condition {
-  claim every n: Int { result.passes(field, n) == (n == number) }
+  claim every n: Int { result.passes(field, :number(n)) == (n == number) }
 
   between(field, number, number)
 }
 
 pub fn one_of(field: Str, take choices: List<Text>) -> Condition {
+  claim every choice: Text {
+    result.passes(field, :choice(choice)) == (old choices).has(choice)
+  }
+
   Condition { field, allowed: :one_of(choices) }
 }
 
 pub fn none_of(field: Str, take choices: List<Text>) -> Condition {
+  claim every choice: Text {
+    result.passes(field, :choice(choice)) != (old choices).has(choice)
+  }
+
   Condition { field, allowed: :none_of(choices) }
 }
 

@@ -5,7 +5,13 @@ part of rulegrid
 // A heading's `lines` can be used for either side.
 pub data Block { rows: Span, columns: Span }
 
-pub fn one_cell(row: Int, column: Int) -> Block { block((row, column), (row, column)) }
+pub fn one_cell(row: Int, column: Int) -> Block {
+  claim every at: Int {
+    result.rows.has(at) == (at == row) and result.columns.has(at) == (at == column)
+  }
+
+  block((row, column), (row, column))
+}
 
 // The block between two opposite corners, in either order. Each is a row and a column.
 pub fn block(from: (Int, Int), to: (Int, Int)) -> Block {
