@@ -209,6 +209,14 @@ pub fn Space.shared_with(self, other: Space) -> Space? {
 pub fn Space.may_overlap(self, region: Region) -> Bool {
   claim result or every point: List<Int> { not (@has(point) and region.has(point)) }
 
+  // The search would never end if it kept taking away a region that missed the space.
+  claim if result {
+    every limit in region.limits {
+      limit.field < @sides.size
+        and any value: Int { @sides[limit.field].has(value) and limit.values.has(value) }
+    }
+  }
+
   for limit in region.limits {
     if not @sides[limit.field].overlaps(limit.values) { return false }
   }
@@ -217,6 +225,7 @@ pub fn Space.may_overlap(self, region: Region) -> Bool {
 }
 
 pub fn Space.is_within(self, limit: Limit) -> Bool {
+  claim limit.field < @sides.size and result == @sides[limit.field].is_part_of(limit.values)
   claim if result {
     every point: List<Int> {
       if @has(point) { limit.has(point) }

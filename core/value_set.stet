@@ -91,11 +91,15 @@ pub fn ValueSet.contains(self, value: Int) -> Bool {
 }
 
 pub fn ValueSet.overlaps(self, other: ValueSet) -> Bool {
-  claim result or every value: Int { not (@has(value) and other.has(value)) }
+  claim result == any value: Int { @has(value) and other.has(value) }
 
   for span in @spans {
     at = other.first_reaching(span.low)
-    if at < other.spans.size and other.spans[at].low <= span.high { return true }
+    if at < other.spans.size and other.spans[at].low <= span.high {
+      spec common = max(span.low, other.spans[at].low)
+      prove @has(common) and other.has(common)
+      return true
+    }
   }
 
   false
