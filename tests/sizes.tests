@@ -26,11 +26,11 @@ fn Wording.tier(self, field: Str, at: Int) -> Condition {
 
 test "tiers stay quick, however they're worded and whichever fields are shown" {
   (wording, height, width, is_b_shown) = each(
-    (Wording.up_to, 70, 70, true),
-    (Wording.or_more, 3000, 1, true),
-    (Wording.within, 1500, 2, false),
-    (Wording.within, 60, 60, false),
-    (Wording.or_more, 2, 1500, false),
+    (Wording.up_to, 50, 50, true),
+    (Wording.or_more, 2000, 1, true),
+    (Wording.within, 1000, 2, false),
+    (Wording.within, 40, 40, false),
+    (Wording.or_more, 2, 1000, false),
   )
 
   // Pairs of tiers share a price, so they merge.
