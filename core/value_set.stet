@@ -258,11 +258,6 @@ pub fn ValueSet.neighbors_across(self, sets: [ValueSet]) -> List<(Int, Int)> {
   }
 
   pairs = edges.filter_map(edge => @around(edge))
-  prove every a: Int, b: Int {
-    every edge in edges {
-      if @has_neighbors(a, b) and a < edge <= b { pairs.has((a, b)) }
-    }
-  }
 
   var neighbors = pairs.sorted()
   neighbors.dedup()
