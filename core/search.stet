@@ -17,8 +17,7 @@ pub fn find_uncovered(whole: Space, covers: [Frozen<Region>]) -> List<Int>? {
     }
   }
 
-  // Of tiers such as "up to 1" and "up to 2", the last is the widest, and is often enough by
-  // itself.
+  // Of tiers such as "up to 1" and "up to 2", the last is the widest, and often enough alone.
   for cover in reverse covers {
     if cover.limits.all(limit => whole.is_within(limit)) { return none }
   }

@@ -1,5 +1,4 @@
-// Lists of a real rate chart's size. Work that grows too fast runs into the limit on a test's
-// steps.
+// Large lists. Work that grows too fast runs into the limit on a test's steps.
 
 import rulegrid {
   Condition, Layout, Rule, RuleList, Value, at_least, at_most, between, block, choice_field,
