@@ -1,13 +1,7 @@
 # Notes
 
 ## Open questions about the spec
-- **Which of several matching rules wins?** The spec only says "ordered". Here the first one does.
-- **When do two rows "agree"?** Here, when moving an input from one to the other never changes its outcome. So rows that get the same outcomes from different rules merge, and two rows that both read "mixed" stay apart if they're mixed in different ways.
-- **What is a cell where some inputs get one outcome and the rest get none?** Here it's mixed. Empty means that no input gets an outcome.
-- **When are two outcomes the same, if one holds a NaN?** Here, when they're `==` or come from one rule. So NaNs from two rules make a cell mixed and keep rows apart, and painting NaN over NaN counts as a change. Code can only compare a caller's outcomes by `==`, and taking all that hold a NaN for one would show one carrier's quote for another's. 0.0 and -0.0 are the same.
-- **May outcomes be equal within a tolerance?** Here they aren't supported. If 1.0 equals 1.5, and 1.5 equals 2.0, their rows merge into one that reads "mixed", and the importer's release may not be proved. The alternative is for callers to pass a key to compare by, such as the rounded price.
-- **Should a search give up?** Here it never does, so hundreds of rules that overlap on many hidden fields can take many seconds. The alternative is a limit, with a fourth kind of cell for "unknown".
-- **What is a "newly dead" rule?** Here, one that decided some input before the edit and decides none after it. A rule that was dead already stays, and so does one that only repeats what a later rule would say.
+None.
 
 ## Rules that must always hold
 1. A cell shows an outcome only if every input that it stands for gets that outcome. It's empty only if none gets any, and otherwise it's mixed.
@@ -19,8 +13,18 @@
 7. A cell's headings and the fixed conditions tell me exactly which inputs it stands for. A heading only says "any" for all of its field's values.
 8. A valid rule list, input, layout or block is never refused.
 9. A program that imports the package can be released.
+10. Adjusting changes each outcome in the block exactly once, and clearing leaves the block with none. Every other input fares as before, even one that isn't on the grid.
+11. Adjusting and clearing leave my rules in their order, and neither makes a rule that decides nothing.
+12. Their account is true: a rule that it calls kept is just as I wrote it, and every old rule is accounted for.
 
 ## Other rules that a user would notice
+- Of several matching rules, the first one wins.
+- Two rows agree when moving an input from one to the other never changes its outcome. So rows that get the same outcomes from different rules merge, and two rows that both read "mixed" stay apart if they're mixed in different ways.
+- A cell where some inputs get one outcome and the rest get none is mixed.
+- Two outcomes are the same when they're `==` or come from one rule. So NaNs from two rules make a cell mixed and keep rows apart, and painting or adjusting a NaN to NaN counts as a change. 0.0 and -0.0 are the same.
+- Outcomes that are equal within a tolerance aren't supported.
+- A search never gives up, so hundreds of rules that overlap on many hidden fields can take many seconds.
+- A rule is "newly dead" if it decided some input before a painting and decides none after it. Painting keeps a rule that was dead already, and one that only repeats what a later rule would say.
 - An inner field is cut afresh under each outer heading, and reads "any" where it doesn't matter, unless a fixed condition narrows it.
 - Choices keep the order that their field gives them, and only neighbors in that order merge.
 - A label quotes a choice, as JSON would, if it could be misread: "any", "nothing", one that starts with "any but", a blank one, or one with a comma, a quote, a control character or odd spacing.
@@ -28,5 +32,8 @@
 - Fixed conditions that no input meets are refused. A rule that no input meets is accepted, and so is a condition that goes past its field's range, but a range that ends before it starts is refused.
 - An input needs a value in range for every field, and its other entries are ignored.
 - A painted block becomes one rule, or several if it takes only part of an outer heading. Any of those that would change no outcome is left out.
-- Painting always gives an outcome, so it can't make a cell empty. To have a "no rate" that can be painted, make it a case of the outcome's type.
+- Painting always gives an outcome, so it can't make a cell empty. Clearing does that.
 - A painted rule names only the fields that it limits, with ranges that stop at the field's own ends.
+- A copy or a piece is as wide as it can be, so those of one rule may overlap. It narrows a field only if it would otherwise cross the block's edge.
+- In a copy or a piece, the conditions that stay come first. Those of narrowed fields follow in the fields' order, worded as a painted rule's are.
+- An adjustment tries its change once for each rule that decides some input of the block, in the list's order.
