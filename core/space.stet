@@ -316,3 +316,49 @@ fn Space.joined_with(self, other: Space, field: Size) -> Space? {
   sides[field] = Frozen.of(@sides[field].union(other.sides[field].value))
   Space { sides }
 }
+
+pub fn Space.overlaps(self, other: Space) -> Bool {
+  require @sides.size == other.sides.size
+
+  for field, side in @sides {
+    if not side.overlaps(other.sides[field].value) { return false }
+  }
+
+  true
+}
+
+// Returns a limit for each field in which the space lacks some of the whole's values.
+pub fn Space.region_in(self, whole: Space) -> Region {
+  require @sides.size == whole.sides.size
+
+  var limits = List<Limit>()
+  for field, side in @sides {
+    if not whole.sides[field].is_within(side.value) {
+      limits.push(Limit { field, values: side.value })
+    }
+  }
+
+  Region { limits }
+}
+
+// Returns a part that has the point, and couldn't have one more value without meeting a hole.
+pub fn Space.widest_around(self, seed: [Int], holes: [Space]) -> Space {
+  var part = Space(seed.map(value => ValueSet([Span { low: value, high: value }])))
+  for field in 0..@sides.size { part = part.stretched(field, self, holes) }
+
+  part
+}
+
+// Gives one field all of the whole's values that the holes leave free.
+fn Space.stretched(self, field: Size, whole: Space, holes: [Space]) -> Space {
+  var sides = @sides
+  sides[field] = whole.sides[field]
+  var wider = Space { sides }
+  for hole in holes {
+    if not wider.overlaps(hole) { continue }
+    wider = wider.outside(Limit { field, values: hole.sides[field].value })
+      else panic("the values that it started with are still free")
+  }
+
+  wider
+}
