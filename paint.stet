@@ -73,8 +73,12 @@ pub fn Grid.paint(self, cells: Block, outcome: Outcome, name: Str = "painted") -
     }
   }
 
-  areas = crossings(@rows.areas_of(cells.rows), @columns.areas_of(cells.columns))
+  areas = @areas_of(cells)
   @list.overridden(@list.needing_change(areas, outcome), outcome, name)
+}
+
+fn Grid.areas_of(self, cells: Block) -> List<Space> {
+  crossings(@rows.areas_of(cells.rows), @columns.areas_of(cells.columns))
 }
 
 // Returns the inputs of some lines, as a few areas. Inner fields are joined first, so that outer

@@ -3,12 +3,13 @@
 
 pub module
 
-part agreement, axes, cells, chart, cuts, fields, grid, headings, overrides, paint, problems
-part rules, wording
+part agreement, axes, cells, chart, clear, cuts, fields, grid, headings, overrides, paint
+part problems, revisions, rules, wording
 part proofs/agreement, proofs/layouts
 
 import json
 import unicode
+import ./core/carving { carve }
 import ./core/search { find_uncovered, is_covered, overlapping }
 import ./core/space { Limit, Region, Space, count_holding, differ_only_in, in_any, joined_along }
 import ./core/value_set { ValueSet, is_rising }

@@ -25,6 +25,18 @@ fn Schema.conditions_of(self, area: Space) -> List<Condition> {
   conditions
 }
 
+// Rewords the conditions that the whole meets so that only a part of it does.
+fn Schema.narrowed(self, written: [Condition], whole: Space, part: Space) -> List<Condition> {
+  var conditions = copy written
+  for at, field in @fields {
+    if whole.sides[at].is_within(part.sides[at].value) { continue }
+    conditions.retain(condition => condition.field != field.name)
+    conditions.push(@condition_on(at, part))
+  }
+
+  conditions
+}
+
 fn Schema.is_limited(self, field: Size, area: Space) -> Bool {
   not @inputs.sides[field].is_within(area.sides[field].value)
 }

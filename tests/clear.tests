@@ -1,0 +1,66 @@
+import rulegrid {
+  Block, Rule, RuleList, Span, at_least, at_most, between, block, none_of, one_cell, one_of,
+}
+import ./shipping { account, plain_rates, rates_with_dead_rules, rates_with_staff, zone_by_kg }
+
+test "no later rule takes over a cleared cell" {
+  cleared = plain_rates().grid(zone_by_kg()).clear(one_cell(0, 1))
+  expect account(cleared)
+    == ["home 5, kept from 0", "light 12, piece from 1", "heavy EU 30, piece from 2"]
+  expect cleared.removed.is_empty()
+  expect cleared.list.grid(zone_by_kg()).chart(price => "{price}").trim_end() == """
+    zone:     home  EU       world
+    kg
+    1 to 10   5     (empty)  12
+    11 to 30  5     30       (empty)
+    """
+}
+
+test "a dead rule is removed if it matches some of the block, and is otherwise kept" {
+  cleared = rates_with_dead_rules().grid(zone_by_kg()).clear(one_cell(1, 1))
+  expect account(cleared)
+    == ["home 5, kept from 0", "light 12, kept from 1", "old home 4, kept from 4"]
+  expect cleared.removed == [2, 3]
+}
+
+test "clearing keeps to the fixed conditions" {
+  grid = rates_with_staff().grid(zone_by_kg([one_of("customer", ["staff"])]))
+  expect grid.rows.size() == 1 and grid.columns.size() == 1
+  expect grid.cell(0, 0).content == :single(2)
+
+  cleared = grid.clear(one_cell(0, 0))
+  expect account(cleared)
+    == ["home 5, piece from 1", "light 12, piece from 2", "heavy EU 30, piece from 3"]
+  expect cleared.removed == [0]
+  expect cleared.list.rules.map(rule => rule.when)
+    == plain_rates().rules.map(rule => rule.when + [one_of("customer", ["retail"])])
+}
+
+test "clearing an empty cell keeps every rule, and clearing the whole grid removes them all" {
+  grid = plain_rates().grid(zone_by_kg())
+  untouched = grid.clear(one_cell(1, 2))
+  expect untouched.list.rules == plain_rates().rules
+  expect untouched.origins.all(origin => origin.role is :kept)
+
+  emptied = grid.clear(block((0, 0), (1, 2)))
+  expect emptied.list.rules.is_empty() and emptied.removed == [0, 1, 2]
+}
+
+test "a piece has one condition on the field that it narrows, and the rest as they were written" {
+  (abroad, from_2, to_99) = (none_of("zone", ["home"]), at_least("kg", 2), at_most("kg", 99))
+  list =
+    RuleList(plain_rates().fields(), [Rule { name: "", when: [from_2, abroad, to_99], outcome: 9 }])
+  var layout = zone_by_kg()
+  layout.keep_apart = [one_of("zone", ["EU"]), at_most("kg", 10)]
+
+  pieces = list.grid(layout).clear(one_cell(1, 1)).list.rules.map(rule => rule.when)
+  expect pieces.size == 2
+  expect pieces.has([abroad, between("kg", 11, 30)])
+  expect pieces.has([from_2, to_99, one_of("zone", ["world"])])
+}
+
+test "clearing refuses the blocks that painting does" {
+  backward = Block { rows: Span { low: 0, high: 0 }, columns: Span { low: 1, high: 0 } }
+  cells = each(block((0, 0), (2, 0)), one_cell(0, -1), one_cell(0, 3), backward)
+  expect plain_rates().grid(zone_by_kg()).clear(cells) fails :outside_grid
+}
