@@ -1,0 +1,108 @@
+// Checks random edits against what should become of each rule, which is worked out input by input.
+
+import random { Rng }
+import rulegrid { Block, Condition, Grid, Revision, Role, Rule, RuleList, block }
+import ./model { Input, decider, headings_over, meets, outcome_of }
+import ./worlds { Scale, World }
+
+// A block of a grid, with the inputs on each side of its edge and the rules that would paint it.
+data Selection {
+  grid: Grid<Int>,
+  cells: Block,
+  inside: List<Input>,
+  outside: List<Input>,
+  painted: List<Rule<Int>>,
+}
+
+// Returns none if no input meets the layout's fixed conditions.
+fn random_selection(world: World, list: RuleList<Int>, edit rng: Rng) -> Selection? {
+  layout = world.random_layout(edit rng)
+  if not world.inputs.any(input => meets(input, layout.fixed)) { return none }
+  grid = list.grid(layout)
+  (height, width) = (grid.rows.size(), grid.columns.size())
+  cells = block((rng.below(height), rng.below(width)), (rng.below(height), rng.below(width)))
+  rows = List.filled_by(height, row => headings_over(grid.rows, row))
+  columns = List.filled_by(width, column => headings_over(grid.columns, column))
+
+  var inside = List<Input>(), outside = List<Input>()
+  for input in world.inputs {
+    is_inside = meets(input, layout.fixed)
+      and rows[cells.rows.low..=cells.rows.high].any(row => meets(input, row))
+      and columns[cells.columns.low..=cells.columns.high].any(column => meets(input, column))
+    if is_inside { inside.push(input) } else { outside.push(input) }
+  }
+
+  edited = grid.paint(cells, -1)
+  Selection { grid, cells, inside, outside, painted: edited.list.rules[..edited.added] }
+}
+
+fn deciders(rules: [Rule<Int>], inputs: [Input]) -> Set<Int> {
+  Set.of(inputs.filter_map(input => decider(rules, input)))
+}
+
+// The new rules that the account traces to one old position, and what it calls them.
+fn successors(revision: Revision<Int>, from: Int) -> (List<Rule<Int>>, List<Role>) {
+  positions =
+    List.filled_by(revision.origins.size, at => at).filter(at => revision.origins[at].from == from)
+  (positions.map(at => revision.list.rules[at]), positions.map(at => revision.origins[at].role))
+}
+
+fn check_positions(revision: Revision<Int>, old_size: Size) {
+  sources = revision.origins.map(origin => origin.from)
+  expect sources.size == revision.list.rules.size
+  expect sources.is_sorted() and sources.all(from => 0 <= from < old_size)
+  expect revision.removed == List.filled_by(old_size, at => at).filter(at => not sources.has(at))
+}
+
+// The rule is the original, narrowed only in the fields that keep it off the unwanted inputs.
+fn check_narrowing(rule: Rule<Int>, original: Rule<Int>, wanted: [Input], unwanted: [Input]) {
+  expect not unwanted.any(input => meets(input, rule.when))
+  expect wanted.all(input => meets(input, original.when) or not meets(input, rule.when))
+  for field in Set.of((rule.when + original.when).map(condition => condition.field)) {
+    written = original.when.filter(condition => condition.field == field)
+    now = rule.when.filter(condition => condition.field == field)
+    if now == written { continue }
+    expect now.size == 1
+    restored = rule.when.filter(condition => condition.field != field) + written
+    expect unwanted.any(input => meets(input, restored))
+  }
+}
+
+fn check_clearing(selection: Selection) -> RuleList<Int> {
+  Selection { grid, cells, inside, outside, painted } = selection
+  cleared = grid.clear(cells)
+  (before, after) = (grid.list.rules, cleared.list.rules)
+  expect inside.all(input => outcome_of(after, input) is none)
+  expect outside.all(input => outcome_of(after, input) == outcome_of(before, input))
+  check_positions(cleared, before.size)
+
+  live = deciders(after, outside)
+  for at, origin in cleared.origins { expect origin.role is :kept or live.has(at) }
+
+  for at, original in before {
+    (rules, roles) = successors(cleared, at)
+    if not inside.any(input => meets(input, original.when)) {
+      expect rules == [original] and roles == [:kept]
+      continue
+    }
+
+    expect roles.all(role => role is :piece)
+    if painted is [only] { expect rules.size <= only.when.size }
+    for piece in rules {
+      expect piece.name == original.name and piece.outcome == original.outcome
+      check_narrowing(piece, original, outside, inside)
+    }
+  }
+
+  cleared.list
+}
+
+test "each of a run of edits does just what it should to every input and every rule" (seed: u64) {
+  var rng = random.new(seed)
+  world = World(each(Scale.all), edit rng)
+  var list = RuleList(world.fields(), world.random_rules(edit rng))
+  for _ in 0..4 {
+    selection = random_selection(world, list, edit rng) else continue
+    list = check_clearing(selection)
+  }
+}
