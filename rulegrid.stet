@@ -3,7 +3,7 @@
 
 pub module
 
-part agreement, axes, cells, chart, clear, cuts, fields, grid, headings, overrides, paint
+part adjust, agreement, axes, cells, chart, clear, cuts, fields, grid, headings, overrides, paint
 part problems, revisions, rules, wording
 part proofs/agreement, proofs/layouts
 

@@ -51,3 +51,13 @@ test "zero and negative zero are one outcome" {
   expect grid.rows.size() == 1 and grid.cell(0, 0).content == :single(0.0)
   expect grid.paint(one_cell(0, 0), -0.0).added == 0
 }
+
+test "a NaN can be adjusted again and again, without piling up rules" {
+  var list = by_weight(nan(), 2.5)
+  layout = Layout { down: ["kg"], keep_apart: [at_most("kg", 5)] }
+  for _ in 0..3 {
+    list = list.grid(layout).adjust(one_cell(0, 0), "rise", price => price * 1.05).list
+  }
+
+  expect list.rules.map(rule => rule.name) == ["light (rise)", "light", "heavy"]
+}

@@ -97,12 +97,63 @@ fn check_clearing(selection: Selection) -> RuleList<Int> {
   cleared.list
 }
 
+// Leaves the spared outcome alone. Any other shows how many times it was changed.
+fn raised(outcome: Int, spared: Int) -> Int {
+  if outcome == spared { outcome } else { outcome + 1 }
+}
+
+fn check_adjusting(selection: Selection, spared: Int) -> RuleList<Int> {
+  Selection { grid, cells, inside, outside, painted } = selection
+  var tried = List<Int>()
+  adjusted = grid.adjust(cells, "rise", outcome => {
+    tried.push(outcome)
+    raised(outcome, spared)
+  })
+
+  (before, after) = (grid.list.rules, adjusted.list.rules)
+  for input in inside {
+    expect outcome_of(after, input) == outcome_of(before, input).map(was => raised(was, spared))
+  }
+
+  expect outside.all(input => outcome_of(after, input) == outcome_of(before, input))
+  check_positions(adjusted, before.size)
+
+  live = deciders(after, inside)
+  for at, origin in adjusted.origins { expect origin.role is :kept or live.has(at) }
+
+  (decide_inside, decide_outside) = (deciders(before, inside), deciders(before, outside))
+  expect tried == decide_inside.keys().sorted().map(at => before[at].outcome)
+  for at, original in before {
+    (rules, roles) = successors(adjusted, at)
+    outcome = raised(original.outcome, spared)
+    if not decide_inside.has(at) or outcome == original.outcome {
+      expect rules == [original] and roles == [:kept]
+    } else if not decide_outside.has(at) {
+      expect rules == [Rule { ..original, outcome }] and roles == [:changed]
+    } else {
+      copies = rules[..rules.size - 1]
+      expect rules.last() == original and roles == List.filled(copies.size, Role.copy) + [:kept]
+      if painted.size == 1 { expect copies.size == 1 }
+      for rule in copies {
+        expect rule.name == "{original.name} (rise)" and rule.outcome == outcome
+        check_narrowing(rule, original, inside, outside)
+      }
+    }
+  }
+
+  adjusted.list
+}
+
 test "each of a run of edits does just what it should to every input and every rule" (seed: u64) {
   var rng = random.new(seed)
   world = World(each(Scale.all), edit rng)
   var list = RuleList(world.fields(), world.random_rules(edit rng))
   for _ in 0..4 {
     selection = random_selection(world, list, edit rng) else continue
-    list = check_clearing(selection)
+    list = if rng.below(2) == 0 {
+      check_clearing(selection)
+    } else {
+      check_adjusting(selection, rng.below(5))
+    }
   }
 }
