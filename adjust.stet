@@ -23,40 +23,39 @@ fn RuleList.adjusted<Outcome: Owned + Copy + Equal, E>(
   elsewhere = carve(@schema.inputs, areas, [])
   var successors = List<List<Successor<Outcome>>>()
   for at, rule in @rules {
-    inside = @narrowings(at, elsewhere)
-    if inside.is_empty() {
-      successors.push([Successor { rule, role: :kept }])
+    if @is_source_in_any(at, areas) {
+      successors.push(@adjusted_rule(at, elsewhere, name, change(rule.outcome)))
     } else {
-      successors.push(@adjusted_rule(at, areas, inside, name, change(rule.outcome)))
+      successors.push([Successor { rule, role: :kept }])
     }
   }
 
   @revised(successors)
 }
 
-// Gives the outcome to the inputs that a rule decides in the areas. `inside` has the conditions of
-// its copies, in case it needs them.
+// Gives the outcome to the inputs that a rule decides, apart from those that are elsewhere.
 fn RuleList.adjusted_rule(
   self,
   at: Int,
-  areas: [Space],
-  inside: [List<Condition>],
+  elsewhere: [Space],
   name: Str,
   outcome: Outcome,
 ) -> List<Successor<Outcome>> {
   rule = @rules[at]
   kept = Successor { rule, role: :kept }
   if outcome == rule.outcome { return [kept] }
-  if not @is_source_outside(at, areas) {
+  if not @is_source_in_any(at, elsewhere) {
     return [Successor { rule: Rule { ..rule, outcome }, role: :changed }]
   }
 
-  inside.map(when => Successor {
+  copies = @narrowings(at, elsewhere).map(when => Successor {
     rule: Rule { name: "{rule.name} ({name})", when, outcome },
     role: :copy,
-  }) + [kept]
+  })
+
+  copies + [kept]
 }
 
-fn RuleList.is_source_outside(self, rule: Int, areas: [Space]) -> Bool {
-  not @narrowings(rule, areas).is_empty()
+fn RuleList.is_source_in_any(self, rule: Int, areas: [Space]) -> Bool {
+  areas.any(area => @is_source(rule, area))
 }

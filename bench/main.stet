@@ -2,8 +2,8 @@
 
 import random { Rng }
 import rulegrid {
-  Condition, Field, Grid, Layout, Rule, RuleList, Value, at_most, between, block, choice_field,
-  exactly, number_field, one_of,
+  Block, Condition, Field, Grid, Layout, Rule, RuleList, Value, at_most, between, block,
+  choice_field, exactly, number_field, one_of,
 }
 
 // Rules that each limit three fields at random, so that they overlap in every way.
@@ -95,7 +95,21 @@ fn measure(
   Console.print(
     "  headings {(laid_out - start).ms()} ms, cells {(filled - laid_out).ms()} ms, paint {(painted - filled).ms()} ms"
   )
+  measure_half("left", grid, block((0, 0), (height - 1, (width - 1) / 2)))
+  measure_half("bottom", grid, block((height / 2, 0), (height - 1, width - 1)))
   _ = Stdout.flush()
+}
+
+fn measure_half(title: Str, grid: Grid<Int>, half: Block) {
+  start = Clock.monotonic()
+  raised = grid.adjust(half, "rise", outcome => outcome + 1).list.rules.size
+  adjusted = Clock.monotonic()
+  left = grid.clear(half).list.rules.size
+  cleared = Clock.monotonic()
+
+  Console.print(
+    "  {title} half: adjust {(adjusted - start).ms()} ms to {raised} rules, clear {(cleared - adjusted).ms()} ms to {left}"
+  )
 }
 
 fn main() {

@@ -8,10 +8,13 @@ import ./space { Region, Space }
 // nor in an earlier part. Since none could be wider, one hole leaves at most one for each field.
 pub fn carve(whole: Space, holes: [Space], hidden: [Frozen<Region>]) -> List<Space> {
   var parts = List<Space>()
-  var covers = hidden + holes.map(hole => Frozen.of(hole.region_in(whole)))
-  while find_uncovered(whole, covers) is some(seed) {
+  var taken = holes.map(hole => Frozen.of(hole.region_in(whole)))
+
+  // The first search is short, and often saves one through thousands of hidden regions.
+  while find_uncovered(whole, taken) is not none
+      and find_uncovered(whole, hidden + taken) is some(seed) {
     part = whole.widest_around(seed, holes)
-    covers.push(Frozen.of(part.region_in(whole)))
+    taken.push(Frozen.of(part.region_in(whole)))
     parts.push(part)
   }
 

@@ -2,7 +2,7 @@
 
 import rulegrid {
   Condition, Layout, Rule, RuleList, Value, at_least, at_most, between, block, choice_field,
-  none_of, number_field, one_cell, one_of,
+  exactly, none_of, number_field, one_cell, one_of,
 }
 
 test "two thousand \"up to\" weights can be shown and painted" {
@@ -53,6 +53,55 @@ test "tiers stay quick, however they're worded and whichever fields are shown" {
   expect grid.paint(all, -1).removed.size == rules.size
 }
 
+test "half of a table with a rule for each cell can be adjusted and cleared" {
+  is_tiered = each(false, true)
+  rules = List.filled_by(2500, at => Rule {
+    name: "",
+    when: if is_tiered {
+      [at_most("a", at / 50), at_most("b", at % 50)]
+    } else {
+      [exactly("a", at / 50), exactly("b", at % 50)]
+    },
+    outcome: at,
+  })
+
+  grid = RuleList([number_field("a", 0, 49), number_field("b", 0, 49)], rules)
+    .grid(Layout { down: ["a"], across: ["b"] })
+  half = block((0, 10), (49, 34))
+  is_in_half = List.filled_by(2500, at => 10 <= at % 50 <= 34)
+
+  expect grid.adjust(half, "rise", price => price + 1).list.rules
+    == rules.map(rule => if is_in_half[rule.outcome] {
+      Rule { ..rule, outcome: rule.outcome + 1 }
+    } else {
+      rule
+    })
+
+  cleared = grid.clear(half)
+  expect cleared.removed == List.filled_by(2500, at => at).filter(at => is_in_half[at])
+  expect cleared.list.rules.size == 1250
+}
+
+test "a block that cuts through thirty nested headings makes a few rules for each" {
+  // Each flag is only cut where all of the outer ones are 0. The last field is the outermost.
+  names = List.filled_by(30, at => "f{at}")
+  flags = List.filled_by(30, at => Rule {
+    name: "",
+    when: [exactly(names[at], 1), exactly("hidden", 1)],
+    outcome: at,
+  })
+
+  grid = RuleList(
+    (names + ["hidden"]).reversed().map(name => number_field(name, 0, 1)),
+    flags + [Rule { name: "fallback", when: [], outcome: -1 }],
+  ).grid(Layout { down: names })
+
+  cells = block((1, 0), (29, 0))
+  raised = grid.adjust(cells, "rise", price => price + 1)
+  expect raised.origins.count(origin => origin.role is :copy) == 29
+  expect grid.clear(cells).origins.map(origin => origin.from) == [0, 30, 30]
+}
+
 fn postcodes(count: Size) -> List<Text> { List.filled_by(count, at => "{1_000_000 + at}") }
 
 test "zones that list 200,000 postcodes can be loaded and painted" {
@@ -85,5 +134,9 @@ test "no call goes through all of a field's choices for each one of them" {
     expect list.decide(Map<Text, Value>.of_pairs([("to", :choice(postcode))]))?.outcome == row % 2
   }
 
-  expect grid.paint(block((1, 0), (all.size - 1, 0)), -1).removed == [1]
+  rest = block((1, 0), (all.size - 1, 0))
+  expect grid.paint(rest, -1).removed == [1]
+  expect grid.clear(rest).removed == [1]
+  expect grid.adjust(rest, "rise", zone => zone + 2).list.rules.map(rule => rule.outcome)
+    == [2, 0, 3]
 }
