@@ -1,7 +1,8 @@
-// Shows some shipping rules as a rate chart, paints a block of its cells, and shows what changed.
+// Shows some shipping rules as a rate chart. Then it paints, adjusts and clears blocks of its
+// cells, and shows what each edit changed.
 
 import rulegrid {
-  Layout, Rule, RuleList, at_least, at_most, block, choice_field, number_field, one_of,
+  Layout, Revision, Rule, RuleList, at_least, at_most, block, choice_field, number_field, one_of,
 }
 
 fn shipping_rates() -> RuleList<Int> {
@@ -34,6 +35,25 @@ fn shipping_rates() -> RuleList<Int> {
 
 fn dollars(price: Int) -> Text { "${price}" }
 
+fn describe(rule: Rule<Int>) -> Text {
+  when = rule.when.map(condition => condition.label()).join("; ")
+  "{rule.name}: {dollars(rule.outcome)} for {when}"
+}
+
+fn print_account(before: RuleList<Int>, revision: Revision<Int>) {
+  for at, origin in revision.origins {
+    (was, now) = (before.rules[origin.from], describe(revision.list.rules[at]))
+    match origin.role {
+      :kept => {}
+      :changed => Console.print("Changed {now} (was {dollars(was.outcome)})")
+      :copy => Console.print("Copied {was.name} as {now}")
+      :piece => Console.print("Narrowed {now}")
+    }
+  }
+
+  for at in revision.removed { Console.print("Removed {before.rules[at].name}") }
+}
+
 fn main() {
   rates = shipping_rates()
 
@@ -47,11 +67,19 @@ fn main() {
   Console.print(grid.chart(dollars))
 
   edited = grid.paint(block((2, 1), (3, 4)), 45, "heavy abroad")
-  for rule in edited.list.rules[..edited.added] {
-    when = rule.when.map(condition => condition.label()).join("; ")
-    Console.print("Added {rule.name}: {dollars(rule.outcome)} for {when}")
-  }
-
+  for rule in edited.list.rules[..edited.added] { Console.print("Added {describe(rule)}") }
   for at in edited.removed { Console.print("Removed {rates.rules[at].name}") }
-  Console.print("\n{edited.list.grid(all_year).chart(dollars)}")
+  painted = edited.list.grid(all_year)
+  Console.print("\n{painted.chart(dollars)}")
+
+  // Parcels of up to 10 kg cost $2 more. That includes the members' rate, in the mixed cell.
+  fuel = painted.adjust(block((0, 0), (1, 2)), "fuel", price => price + 2)
+  print_account(painted.list, fuel)
+  adjusted = fuel.list.grid(all_year)
+  Console.print("\n{adjusted.chart(dollars)}")
+
+  // Parcels over 20 kg no longer go abroad.
+  withdrawn = adjusted.clear(block((3, 1), (4, 2)))
+  print_account(adjusted.list, withdrawn)
+  Console.print("\n{withdrawn.list.grid(all_year).chart(dollars)}")
 }
