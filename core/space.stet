@@ -317,8 +317,18 @@ fn Space.joined_with(self, other: Space, field: Size) -> Space? {
   Space { sides }
 }
 
-pub fn Space.overlaps(self, other: Space) -> Bool {
+// In some field, the two have no value in common.
+spec fn Space.misses(self, other: Space) -> Bool {
+  @sides.size == other.sides.size and any field in 0..@sides.size {
+    every value: Int {
+      not (@sides[field].has(value) and other.sides[field].has(value))
+    }
+  }
+}
+
+fn Space.overlaps(self, other: Space) -> Bool {
   require @sides.size == other.sides.size
+  claim result == not @misses(other)
 
   for field, side in @sides {
     if not side.overlaps(other.sides[field].value) { return false }
@@ -330,9 +340,19 @@ pub fn Space.overlaps(self, other: Space) -> Bool {
 // Returns a limit for each field in which the space lacks some of the whole's values.
 pub fn Space.region_in(self, whole: Space) -> Region {
   require @sides.size == whole.sides.size
+  claim every point: List<Int> {
+    if whole.has(point) { result.has(point) == @has(point) }
+  }
 
   var limits = List<Limit>()
   for field, side in @sides {
+    invariant every point: List<Int> {
+      if whole.has(point) {
+        (every limit in limits { limit.has(point) })
+          == every done in 0..field { @sides[done].has(point[done]) }
+      }
+    }
+
     if not whole.sides[field].is_within(side.value) {
       limits.push(Limit { field, values: side.value })
     }
@@ -341,20 +361,42 @@ pub fn Space.region_in(self, whole: Space) -> Region {
   Region { limits }
 }
 
-// Returns a part that has the point, and couldn't have one more value without meeting a hole.
+// Returns a part that has the seed, and couldn't have one more value without meeting a hole.
 pub fn Space.widest_around(self, seed: [Int], holes: [Space]) -> Space {
+  require holes.all(hole => hole.sides.size == @sides.size)
+  proved require @has(seed) and not in_any(holes, seed)
+  claim result.has(seed)
+  claim every point: List<Int> {
+    if result.has(point) { @has(point) and not in_any(holes, point) }
+  }
+
   var part = Space(seed.map(value => ValueSet([Span { low: value, high: value }])))
-  for field in 0..@sides.size { part = part.stretched(field, self, holes) }
+  for field in 0..@sides.size {
+    invariant part.has(seed)
+    invariant every at in 0..@sides.size { part.sides[at].is_part_of(@sides[at].value) }
+    invariant every hole in holes { part.misses(hole) }
+
+    part = part.stretched(field, self, holes)
+  }
 
   part
 }
 
 // Gives one field all of the whole's values that the holes leave free.
 fn Space.stretched(self, field: Size, whole: Space, holes: [Space]) -> Space {
-  var sides = @sides
+  require field < @sides.size and field < whole.sides.size
+  proved require @sides[field].is_part_of(whole.sides[field].value)
+  proved require every hole in holes { @misses(hole) }
+  claim @narrows(result, [field]) and result.sides[field].is_part_of(whole.sides[field].value)
+  claim every hole in holes { result.misses(hole) }
+
+  var sides = copy @sides
   sides[field] = whole.sides[field]
   var wider = Space { sides }
-  for hole in holes {
+  for at, hole in holes {
+    invariant @narrows(wider, [field]) and wider.sides[field].is_part_of(whole.sides[field].value)
+    invariant every done in holes[..at] { wider.misses(done) }
+
     if not wider.overlaps(hole) { continue }
     wider = wider.outside(Limit { field, values: hole.sides[field].value })
       else panic("the values that it started with are still free")
