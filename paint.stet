@@ -29,6 +29,11 @@ pub fn block(from: (Int, Int), to: (Int, Int)) -> Block {
   }
 }
 
+spec fn Grid.has_block(self, cells: Block) -> Bool {
+  0 <= cells.rows.low <= cells.rows.high < @rows.lines.size
+    and 0 <= cells.columns.low <= cells.columns.high < @columns.lines.size
+}
+
 spec fn Grid.is_in_block(self, cells: Block, point: [Int]) -> Bool {
   any row in cells.rows.low..=cells.rows.high {
     any column in cells.columns.low..=cells.columns.high { @stands_for(row, column, point) }
@@ -47,9 +52,7 @@ spec fn RuleList.is_changed_by(self, rule: Rule<Outcome>) -> Bool {
 // doesn't change, so make another from the new list, whose headings may be different.
 pub fn Grid.paint(self, cells: Block, outcome: Outcome, name: Str = "painted") -> Edit<Outcome>
     fails Problem {
-  claim succeeds
-    == (0 <= cells.rows.low <= cells.rows.high < @rows.size()
-      and 0 <= cells.columns.low <= cells.columns.high < @columns.size())
+  claim succeeds == @has_block(cells)
   claim if succeeds {
     identical(result.list.schema, @list.schema) and @list.is_pruned_in(result)
   }
@@ -78,6 +81,15 @@ pub fn Grid.paint(self, cells: Block, outcome: Outcome, name: Str = "painted") -
 }
 
 fn Grid.areas_of(self, cells: Block) -> List<Space> {
+  claim succeeds == @has_block(cells)
+  claim if succeeds {
+    every point: List<Int> { in_any(result, point) == @is_in_block(cells, point) }
+  }
+
+  claim if succeeds {
+    every area in result { area.is_part_of(@list.schema.inputs) }
+  }
+
   crossings(@rows.areas_of(cells.rows), @columns.areas_of(cells.columns))
 }
 

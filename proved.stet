@@ -26,4 +26,5 @@ fn make_every_call<Outcome: Owned + Copy + Equal>(arguments: Arguments<Outcome>)
   _ = grid.cells()
   _ = grid.conditions(0, 0)
   _ = grid.paint(arguments.block, arguments.outcome)
+  _ = grid.clear(arguments.block)
 }

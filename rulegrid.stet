@@ -5,7 +5,7 @@ pub module
 
 part adjust, agreement, axes, cells, chart, clear, cuts, fields, grid, headings, overrides, paint
 part problems, revisions, rules, wording
-part proofs/agreement, proofs/layouts
+part proofs/agreement, proofs/layouts, proofs/revisions
 
 import json
 import unicode

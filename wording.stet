@@ -27,8 +27,27 @@ fn Schema.conditions_of(self, area: Space) -> List<Condition> {
 
 // Rewords the conditions that the whole meets so that only a part of it does.
 fn Schema.narrowed(self, written: [Condition], whole: Space, part: Space) -> List<Condition> {
+  proved require all_fit(written, @fields)
+    and @is_view_of(whole, written)
+    and part.is_part_of(whole)
+  claim all_fit(result, @fields) and @is_view_of(part, result)
+
+  proof space.sides_are_parts(part, whole)
+  proof space.sides_are_parts(whole, @inputs)
+  prove every at in 0..@fields.size { @holds_to(written, at, whole) } by {
+    conditions_hold_to_view(self, written, at, whole)
+  }
+
   var conditions = copy written
   for at, field in @fields {
+    invariant all_fit(conditions, @fields)
+    invariant every point: List<Int> {
+      if part.has(point) { @meets_all(point, conditions) }
+    }
+
+    invariant every later in at..@fields.size { @holds_to(conditions, later, whole) }
+    invariant every done in 0..at { @holds_to(conditions, done, part) }
+
     if whole.sides[at].is_within(part.sides[at].value) { continue }
     conditions.retain(condition => condition.field != field.name)
     conditions.push(@condition_on(at, part))
