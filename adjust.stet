@@ -2,6 +2,43 @@
 
 part of rulegrid
 
+spec fn RuleList.decides_in_any(self, rule: Int, areas: [Space]) -> Bool {
+  any point: List<Int> { in_any(areas, point) and @decider(point) == rule }
+}
+
+spec fn RuleList.decides_outside(self, rule: Int, areas: [Space]) -> Bool {
+  any point: List<Int> {
+    @schema.inputs.has(point) and not in_any(areas, point) and @decider(point) == rule
+  }
+}
+
+// Giving this outcome to what the old rule decides in the areas may put this rule in its place.
+spec fn RuleList.is_adjusted_to(
+  self,
+  from: Int,
+  areas: [Space],
+  name: Str,
+  outcome: Outcome,
+  rule: Rule<Outcome>,
+  role: Role,
+) -> Bool {
+  original = @rules.get(from) else return false
+  if outcome == original.outcome { return role is :kept }
+  if not @decides_outside(from, areas) {
+    return role is :changed and identical(rule, Rule { ..original, outcome })
+  }
+
+  role is :kept
+    or role is :copy
+      and rule.name == "{original.name} ({name})"
+      and identical(rule.outcome, outcome)
+      and every point: List<Int> {
+        if @schema.inputs.has(point) and @schema.meets_all(point, rule.when) {
+          in_any(areas, point) and @schema.meets_all(point, original.when)
+        }
+      }
+}
+
 // Returns the list in which each of these cells' inputs gets its old outcome, changed once. The
 // change is called once for each rule that decides some of them, and copies get the name in
 // parentheses. This grid doesn't change.
@@ -11,51 +48,128 @@ pub fn Grid.adjust<Outcome: Owned + Copy + Equal, E>(
   name: Str,
   change: fn(Outcome) -> Outcome fails E,
 ) -> Revision<Outcome> fails Problem | E {
-  @list.adjusted(@areas_of(cells), name, change)
-}
+  claim succeeds
+    == (@has_block(cells) and every at, rule in @list.rules {
+      if @list.decides_in_any(at, @areas_of(cells)) { change(rule.outcome) returns _ }
+    })
 
-fn RuleList.adjusted<Outcome: Owned + Copy + Equal, E>(
-  self,
-  areas: [Space],
-  name: Str,
-  change: fn(Outcome) -> Outcome fails E,
-) -> Revision<Outcome> {
-  elsewhere = carve(@schema.inputs, areas, [])
-  var successors = List<List<Successor<Outcome>>>()
-  for at, rule in @rules {
-    if @is_source_in_any(at, areas) {
-      successors.push(@adjusted_rule(at, elsewhere, name, change(rule.outcome)))
-    } else {
-      successors.push([Successor { rule, role: :kept }])
+  claim if succeeds {
+    @list.is_accounted_for_in(result) and result.makes_no_dead_rule()
+  }
+
+  claim if succeeds {
+    every point: List<Int> {
+      if @list.schema.inputs.has(point) {
+        if @is_in_block(cells, point) and @list.outcome_at(point) is some(was) {
+          result.list.gives(point, change(was))
+        } else {
+          identical(result.list.outcome_at(point), @list.outcome_at(point))
+        }
+      }
     }
   }
 
-  @revised(successors)
+  claim if succeeds {
+    every at, origin in result.origins {
+      if @list.decides_in_any(origin.from, @areas_of(cells)) {
+        @list.is_adjusted_to(
+          origin.from,
+          @areas_of(cells),
+          name,
+          change(@list.rules[origin.from].outcome),
+          result.list.rules[at],
+          origin.role,
+        )
+      } else {
+        origin.role is :kept
+      }
+    }
+  }
+
+  // No rule that the caller wrote is lost.
+  claim if succeeds {
+    every from in 0..@list.rules.size {
+      any origin in result.origins { origin.from == from and origin.role is :kept | :changed }
+    }
+  }
+
+  areas = @areas_of(cells)
+  split = Partition { inside: areas, outside: carve(@list.schema.inputs, areas, []) }
+  @list.revised(List.filled_by(@list.rules.size, at => {
+    rule = @list.rules[at]
+    if not @list.is_source_in_any(at, split.inside) { return [Successor { rule, role: :kept }] }
+    @list.adjusted_rule(at, split, name, change(rule.outcome))
+  }))
 }
 
-// Gives the outcome to the inputs that a rule decides, apart from those that are elsewhere.
+// A block's inputs, and all of the others.
+data Partition { inside: List<Space>, outside: List<Space> }
+
+// Gives the outcome to the inputs that a rule decides inside the block.
 fn RuleList.adjusted_rule(
   self,
   at: Int,
-  elsewhere: [Space],
+  split: Partition,
   name: Str,
   outcome: Outcome,
 ) -> List<Successor<Outcome>> {
+  proved require every area in split.inside { area.is_part_of(@schema.inputs) }
+  proved require @decides_in_any(at, split.inside)
+  proved require every point: List<Int> {
+    in_any(split.outside, point) == (@schema.inputs.has(point) and not in_any(split.inside, point))
+  }
+
+  claim @can_succeed(result, at)
+  claim every successor in result {
+    @is_adjusted_to(at, split.inside, name, outcome, successor.rule, successor.role)
+  }
+
+  claim result.last() is some(last) and last.role is :kept | :changed
+  claim every point: List<Int> {
+    if @schema.inputs.has(point) and @decider(point) == at {
+      @heir(result, point) is some(first)
+        and identical(
+          result[first].rule.outcome,
+          if in_any(split.inside, point) and outcome != @rules[at].outcome {
+            outcome
+          } else {
+            @rules[at].outcome
+          },
+        )
+    }
+  }
+
   rule = @rules[at]
   kept = Successor { rule, role: :kept }
   if outcome == rule.outcome { return [kept] }
-  if not @is_source_in_any(at, elsewhere) {
-    return [Successor { rule: Rule { ..rule, outcome }, role: :changed }]
+  if not @is_source_in_any(at, split.outside) {
+    changed = [Successor { rule: Rule { ..rule, outcome }, role: :changed }].list()
+    prove every point: List<Int> {
+      if @decider(point) == at { @heir(changed, point) == 0 }
+    }
+
+    return changed
   }
 
-  copies = @narrowings(at, elsewhere).map(when => Successor {
+  narrowings = @narrowings(at, split.outside)
+  copies = narrowings.map(when => Successor {
     rule: Rule { name: "{rule.name} ({name})", when, outcome },
     role: :copy,
   })
 
-  copies + [kept]
+  successors = copies + [kept]
+  prove every point: List<Int> {
+    if narrowings.find_where(when => @schema.meets_all(point, when)) is some(first) {
+      @heir(successors, point) == first
+    }
+  }
+
+  successors
 }
 
 fn RuleList.is_source_in_any(self, rule: Int, areas: [Space]) -> Bool {
+  proved require every area in areas { area.is_part_of(@schema.inputs) }
+  claim result == @decides_in_any(rule, areas)
+
   areas.any(area => @is_source(rule, area))
 }

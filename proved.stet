@@ -13,6 +13,8 @@ pub data Arguments<Outcome: Owned> {
   layout: Layout,
   block: Block,
   outcome: Outcome,
+  name: Text,
+  change: fn(Outcome) -> Outcome,
 }
 
 pub fn with_whole_numbers(arguments: Arguments<Int>) { make_every_call(arguments) }
@@ -26,5 +28,6 @@ fn make_every_call<Outcome: Owned + Copy + Equal>(arguments: Arguments<Outcome>)
   _ = grid.cells()
   _ = grid.conditions(0, 0)
   _ = grid.paint(arguments.block, arguments.outcome)
+  _ = grid.adjust(arguments.block, arguments.name, arguments.change)
   _ = grid.clear(arguments.block)
 }

@@ -89,6 +89,12 @@ fn RuleList.revised(self, successors: [List<Successor<Outcome>>]) -> Revision<Ou
   proved require every from, group in successors { @can_succeed(group, from) }
   claim @is_accounted_for_in(result) and result.makes_no_dead_rule()
   claim every from, group in successors { result.removed.has(from) == (group.size == 0) }
+  claim every from, group in successors {
+    every successor in group {
+      any origin in result.origins { origin.from == from and origin.role == successor.role }
+    }
+  }
+
   claim every at, origin in result.origins {
     any successor in successors[origin.from] {
       identical(successor.rule, result.list.rules[at]) and successor.role == origin.role
@@ -112,6 +118,12 @@ fn RuleList.revised(self, successors: [List<Successor<Outcome>>]) -> Revision<Ou
     if group.is_empty() { removed.push(from) }
     rules.append(group.map(successor => successor.rule))
     origins.append(group.map(successor => Origin { from, role: successor.role }))
+  }
+
+  prove every from, group in successors {
+    every at, successor in group {
+      origins[starts[from] + at].from == from and origins[starts[from] + at].role == successor.role
+    }
   }
 
   revision = Revision { list: @with_rules(rules), origins, removed }
