@@ -39,6 +39,12 @@ spec fn RuleList.is_adjusted_to(
       }
 }
 
+spec fn RuleList.loses_no_rule_in(self, revision: Revision<Outcome>) -> Bool {
+  revision.removed.size == 0 and every from in 0..@rules.size {
+    any origin in revision.origins { origin.from == from and origin.role is :kept | :changed }
+  }
+}
+
 // Returns the list in which each of these cells' inputs gets its old outcome, changed once. The
 // change is called once for each rule that decides some of them, and copies get the name in
 // parentheses. This grid doesn't change.
@@ -54,7 +60,9 @@ pub fn Grid.adjust<Outcome: Owned + Copy + Equal, E>(
     })
 
   claim if succeeds {
-    @list.is_accounted_for_in(result) and result.makes_no_dead_rule()
+    @list.is_accounted_for_in(result)
+      and result.makes_no_dead_rule()
+      and @list.loses_no_rule_in(result)
   }
 
   claim if succeeds {
@@ -86,19 +94,58 @@ pub fn Grid.adjust<Outcome: Owned + Copy + Equal, E>(
     }
   }
 
-  // No rule that the caller wrote is lost.
-  claim if succeeds {
-    every from in 0..@list.rules.size {
-      any origin in result.origins { origin.from == from and origin.role is :kept | :changed }
+  areas = @areas_of(cells)
+  var outcomes = List<Outcome?>()
+  for at, rule in @list.rules {
+    invariant outcomes.size == at
+    invariant every done, outcome in outcomes {
+      (outcome is not none) == @list.decides_in_any(done, areas)
+    }
+
+    invariant every done, outcome in outcomes {
+      if outcome is some(changed) { identical(changed, change(@list.rules[done].outcome)) }
+    }
+
+    outcomes.push(if @list.is_source_in_any(at, areas) { change(rule.outcome) } else { none })
+  }
+
+  @list.adjusted(areas, name, outcomes)
+}
+
+// Takes a new outcome for each rule that decides something in the areas, and none for each other.
+fn RuleList.adjusted(self, areas: [Space], name: Str, outcomes: [Outcome?]) -> Revision<Outcome> {
+  proved require every area in areas { area.is_part_of(@schema.inputs) }
+  proved require outcomes.size == @rules.size
+  proved require every at, outcome in outcomes {
+    if outcome is not none { @decides_in_any(at, areas) }
+  }
+
+  claim @is_accounted_for_in(result) and result.makes_no_dead_rule() and @loses_no_rule_in(result)
+  claim every point: List<Int> {
+    if @schema.inputs.has(point) {
+      if in_any(areas, point)
+          and @decider(point) is some(rule)
+          and outcomes[rule] is some(outcome) {
+        result.list.gives(point, outcome)
+      } else {
+        identical(result.list.outcome_at(point), @outcome_at(point))
+      }
     }
   }
 
-  areas = @areas_of(cells)
-  split = Partition { inside: areas, outside: carve(@list.schema.inputs, areas, []) }
-  @list.revised(List.filled_by(@list.rules.size, at => {
-    rule = @list.rules[at]
-    if not @list.is_source_in_any(at, split.inside) { return [Successor { rule, role: :kept }] }
-    @list.adjusted_rule(at, split, name, change(rule.outcome))
+  claim every at, origin in result.origins {
+    if outcomes[origin.from] is some(outcome) {
+      @is_adjusted_to(origin.from, areas, name, outcome, result.list.rules[at], origin.role)
+    } else {
+      origin.role is :kept
+    }
+  }
+
+  split = Partition { inside: areas, outside: carve(@schema.inputs, areas, []) }
+  @revised(List.filled_by(@rules.size, at => if outcomes[at] is some(outcome) {
+    @adjusted_rule(at, split, name, outcome)
+  } else {
+    [Successor { rule: @rules[at], role: :kept }]
   }))
 }
 
@@ -143,7 +190,9 @@ fn RuleList.adjusted_rule(
   kept = Successor { rule, role: :kept }
   if outcome == rule.outcome { return [kept] }
   if not @is_source_in_any(at, split.outside) {
-    changed = [Successor { rule: Rule { ..rule, outcome }, role: :changed }].list()
+    changed: List<Successor<Outcome>> = [
+      Successor { rule: Rule { ..rule, outcome }, role: :changed },
+    ]
     prove every point: List<Int> {
       if @decider(point) == at { @heir(changed, point) == 0 }
     }

@@ -123,7 +123,11 @@ fn crossings(rows: [Space], columns: [Space]) -> List<Space> {
     in_any(result, point) == (in_any(rows, point) and in_any(columns, point))
   }
 
-  rows.flat_map(row => columns.map(column => crossing(row, column)))
+  // An importer's proof can't follow a `flat_map` here.
+  var areas = List<Space>()
+  for row in rows { areas.append(columns.map(column => crossing(row, column))) }
+
+  areas
 }
 
 // Leaves out the areas that have the outcome already.

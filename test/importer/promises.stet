@@ -1,6 +1,8 @@
 // Claims that a user might make, which rest on those of each of the package's calls.
 
-import rulegrid { Block, Cell, Decision, Edit, Field, Grid, Layout, Rule, RuleList, Value }
+import rulegrid {
+  Block, Cell, Decision, Edit, Field, Grid, Layout, Revision, Rule, RuleList, Value,
+}
 
 pub fn load(fields: List<Field>, rules: List<Rule<Text>>) -> RuleList<Text> {
   claim if succeeds { result.rules == rules and result.fields() == fields }
@@ -46,4 +48,33 @@ pub fn paint(grid: Grid<Text>, cells: Block, outcome: Text) -> Edit<Text> {
   }
 
   grid.paint(cells, outcome)
+}
+
+pub fn clear(grid: Grid<Text>, cells: Block) -> Revision<Text> {
+  claim if succeeds {
+    result.origins.size == result.list.rules.size and result.removed.is_sorted()
+  }
+
+  grid.clear(cells)
+}
+
+pub type Blank {}
+
+pub fn shout(grid: Grid<Text>, cells: Block) -> Revision<Text> {
+  claim if succeeds { result.removed.is_empty() }
+
+  grid.adjust(cells, "loud", outcome => {
+    if outcome.is_empty() { fail Blank {} }
+    outcome.upper_ascii()
+  })
+}
+
+// The package's claims can't speak of a change that has effects, which mustn't stop a release.
+pub fn number_and_log(grid: Grid<Text>, cells: Block) -> Revision<Text> {
+  var count = 0
+  grid.adjust(cells, "numbered", outcome => {
+    count += 1
+    Log.line("change {count}")
+    "{count}. {outcome}"
+  })
 }
