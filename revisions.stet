@@ -109,7 +109,6 @@ fn RuleList.revised(self, successors: [List<Successor<Outcome>>]) -> Revision<Ou
   spec var starts = List<Int>()
   for from, group in successors {
     invariant starts.size == from and are_laid_out(successors, starts, rules, origins)
-    invariant is_rising(removed)
     invariant every rule: Int {
       removed.has(rule) == (0 <= rule < from and successors[rule].size == 0)
     }

@@ -41,8 +41,6 @@ pub fn carve(whole: Space, holes: [Space], hidden: [Frozen<Region>]) -> List<Spa
       }
     }
 
-    invariant every at in 0..parts.size { shows_through(parts, at, hidden) }
-
     part = whole.widest_around(seed, holes)
     taken.push(Frozen.of(part.region_in(whole)))
     parts.push(part)

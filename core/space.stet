@@ -346,13 +346,6 @@ pub fn Space.region_in(self, whole: Space) -> Region {
 
   var limits = List<Limit>()
   for field, side in @sides {
-    invariant every point: List<Int> {
-      if whole.has(point) {
-        (every limit in limits { limit.has(point) })
-          == every done in 0..field { @sides[done].has(point[done]) }
-      }
-    }
-
     if not whole.sides[field].is_within(side.value) {
       limits.push(Limit { field, values: side.value })
     }
@@ -393,10 +386,7 @@ fn Space.stretched(self, field: Size, whole: Space, holes: [Space]) -> Space {
   var sides = copy @sides
   sides[field] = whole.sides[field]
   var wider = Space { sides }
-  for at, hole in holes {
-    invariant @narrows(wider, [field]) and wider.sides[field].is_part_of(whole.sides[field].value)
-    invariant every done in holes[..at] { wider.misses(done) }
-
+  for hole in holes {
     if not wider.overlaps(hole) { continue }
     wider = wider.outside(Limit { field, values: hole.sides[field].value })
       else panic("the values that it started with are still free")

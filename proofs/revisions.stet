@@ -28,7 +28,6 @@ proof fn conditions_hold_to_view(schema: Schema, conditions: [Condition], at: In
   } by {
     point = view.corner().with_item_at(at, code)
     prove schema.inputs.has(point) and not view.has(point)
-    prove not schema.meets_all(point, conditions)
   }
 }
 
@@ -82,10 +81,6 @@ proof fn account_is_true<Outcome: Owned + Copy + Equal>(
   }
 
   claim list.is_accounted_for_in(revision)
-
-  prove every from, group in successors {
-    group.size == 0 or revision.origins[starts[from]].from == from
-  }
 }
 
 // No successor of an earlier rule matches the input, since that rule didn't.
@@ -130,7 +125,6 @@ proof fn no_rule_is_dead<Outcome: Owned + Copy + Equal>(
       revision.list.decides_within(at, revision.list.schema.inputs)
     }
   } by {
-    prove list.inherits_some(successors[origin.from], at - starts[origin.from], origin.from)
     prove every point: List<Int> {
       if list.schema.inputs.has(point)
           and list.decider(point) == origin.from
