@@ -71,6 +71,8 @@ spec fn RuleList.inherits_some(self, group: [Successor<Outcome>], at: Int, from:
   }
 }
 
+// The group matches nothing that the old rule didn't, and each new rule in it takes over some
+// input.
 spec fn RuleList.can_succeed(self, group: [Successor<Outcome>], from: Int) -> Bool {
   0 <= from < @rules.size and every at, successor in group {
     @is_narrowing(successor.rule.when, from, [])
