@@ -47,7 +47,8 @@ spec fn RuleList.loses_no_rule_in(self, revision: Revision<Outcome>) -> Bool {
 
 // Returns the list in which each of these cells' inputs gets its old outcome, changed once. The
 // change is called once for each rule that decides some of them, and copies get the name in
-// parentheses. This grid doesn't change.
+// parentheses. A copy that's changed to its original's outcome is dropped, unless some input needs
+// it. This grid doesn't change.
 pub fn Grid.adjust<Outcome: Owned + Copy + Equal, E>(
   self,
   cells: Block,
@@ -60,9 +61,7 @@ pub fn Grid.adjust<Outcome: Owned + Copy + Equal, E>(
     })
 
   claim if succeeds {
-    @list.is_accounted_for_in(result)
-      and result.makes_no_dead_rule()
-      and @list.loses_no_rule_in(result)
+    @list.is_accounted_for_in(result) and result.makes_no_dead_rule()
   }
 
   claim if succeeds {
@@ -109,7 +108,7 @@ pub fn Grid.adjust<Outcome: Owned + Copy + Equal, E>(
     outcomes.push(if @list.is_source_in_any(at, areas) { change(rule.outcome) } else { none })
   }
 
-  @list.adjusted(areas, name, outcomes)
+  @list.adjusted(areas, name, outcomes).without_spent_copies()
 }
 
 // Takes a new outcome for each rule that decides something in the areas, and none for each other.

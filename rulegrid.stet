@@ -3,8 +3,8 @@
 
 pub module
 
-part adjust, agreement, axes, cells, chart, clear, cuts, fields, grid, headings, overrides, paint
-part problems, revisions, rules, wording
+part adjust, agreement, axes, cells, chart, clear, copies, cuts, fields, grid, headings, overrides
+part paint, problems, revisions, rules, wording
 part proofs/agreement, proofs/layouts, proofs/revisions
 
 import json

@@ -61,3 +61,10 @@ test "a NaN can be adjusted again and again, without piling up rules" {
 
   expect list.rules.map(rule => rule.name) == ["light (rise)", "light", "heavy"]
 }
+
+test "a copy isn't dropped just because it and its original both hold a NaN" {
+  (post, van) = (Quote { carrier: "post", price: nan() }, Quote { carrier: "van", price: nan() })
+  layout = Layout { down: ["kg"], keep_apart: [at_most("kg", 5)] }
+  copied = by_weight(post, post).grid(layout).adjust(one_cell(0, 0), "van", _ => van).list
+  expect copied.grid(layout).adjust(one_cell(0, 0), "again", _ => van).removed.is_empty()
+}

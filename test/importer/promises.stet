@@ -61,7 +61,9 @@ pub fn clear(grid: Grid<Text>, cells: Block) -> Revision<Text> {
 pub type Blank {}
 
 pub fn shout(grid: Grid<Text>, cells: Block) -> Revision<Text> {
-  claim if succeeds { result.removed.is_empty() }
+  claim if succeeds {
+    every at in result.removed { grid.list.rules[at].name.ends_with(")") }
+  }
 
   grid.adjust(cells, "loud", outcome => {
     if outcome.is_empty() { fail Blank {} }
