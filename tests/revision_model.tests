@@ -1,7 +1,7 @@
 // Checks random edits against what should become of each rule, which is worked out input by input.
 
 import random { Rng }
-import rulegrid { Block, Condition, Grid, Revision, Role, Rule, RuleList, block }
+import rulegrid { Block, Condition, Grid, Layout, Revision, Role, Rule, RuleList, block }
 import ./model { Input, decider, headings_over, meets, outcome_of }
 import ./worlds { Scale, World }
 
@@ -14,15 +14,26 @@ data Selection {
   painted: List<Rule<Int>>,
 }
 
-// Returns none if no input meets the layout's fixed conditions.
-fn random_selection(world: World, list: RuleList<Int>, edit rng: Rng) -> Selection? {
+// Returns none if no input meets the fixed conditions.
+fn usable_layout(world: World, edit rng: Rng) -> Layout? {
   layout = world.random_layout(edit rng)
-  if not world.inputs.any(input => meets(input, layout.fixed)) { return none }
-  grid = list.grid(layout)
+  if world.inputs.any(input => meets(input, layout.fixed)) { layout } else { none }
+}
+
+fn random_block(grid: Grid<Int>, edit rng: Rng) -> Block {
   (height, width) = (grid.rows.size(), grid.columns.size())
-  cells = block((rng.below(height), rng.below(width)), (rng.below(height), rng.below(width)))
-  rows = List.filled_by(height, row => headings_over(grid.rows, row))
-  columns = List.filled_by(width, column => headings_over(grid.columns, column))
+  block((rng.below(height), rng.below(width)), (rng.below(height), rng.below(width)))
+}
+
+fn random_selection(world: World, list: RuleList<Int>, edit rng: Rng) -> Selection? {
+  layout = try usable_layout(world, edit rng)
+  select(world, list, layout, random_block(list.grid(layout), edit rng))
+}
+
+fn select(world: World, list: RuleList<Int>, layout: Layout, cells: Block) -> Selection {
+  grid = list.grid(layout)
+  rows = List.filled_by(grid.rows.size(), row => headings_over(grid.rows, row))
+  columns = List.filled_by(grid.columns.size(), column => headings_over(grid.columns, column))
 
   var inside = List<Input>(), outside = List<Input>()
   for input in world.inputs {
@@ -102,17 +113,36 @@ fn raised(outcome: Int, spared: Int) -> Int {
   if outcome == spared { outcome } else { outcome + 1 }
 }
 
-fn check_adjusting(selection: Selection, spared: Int) -> RuleList<Int> {
+// Whether a rule that would be changed to this outcome where it stands should be dropped instead.
+fn should_drop(selection: Selection, adjusted: Revision<Int>, from: Int, outcome: Int) -> Bool {
+  before = selection.grid.list.rules
+  name = before[from].name
+  var later = List<Rule<Int>>(), has_original = false
+  for at, origin in adjusted.origins {
+    if origin.from <= from { continue }
+    rule = adjusted.list.rules[at]
+    later.push(rule)
+    if origin.role is not :copy and name.starts_with("{rule.name} (") and rule.outcome == outcome {
+      has_original = true
+    }
+  }
+
+  name.ends_with(")") and has_original and selection.inside.all(input => {
+    decider(before, input) != from or outcome_of(later, input) == outcome
+  })
+}
+
+fn check_adjusting(selection: Selection, change: fn(Int) -> Int) -> RuleList<Int> {
   Selection { grid, cells, inside, outside, painted } = selection
   var tried = List<Int>()
   adjusted = grid.adjust(cells, "rise", outcome => {
     tried.push(outcome)
-    raised(outcome, spared)
+    change(outcome)
   })
 
   (before, after) = (grid.list.rules, adjusted.list.rules)
   for input in inside {
-    expect outcome_of(after, input) == outcome_of(before, input).map(was => raised(was, spared))
+    expect outcome_of(after, input) == outcome_of(before, input).map(was => change(was))
   }
 
   expect outside.all(input => outcome_of(after, input) == outcome_of(before, input))
@@ -125,11 +155,15 @@ fn check_adjusting(selection: Selection, spared: Int) -> RuleList<Int> {
   expect tried == decide_inside.keys().sorted().map(at => before[at].outcome)
   for at, original in before {
     (rules, roles) = successors(adjusted, at)
-    outcome = raised(original.outcome, spared)
+    outcome = change(original.outcome)
     if not decide_inside.has(at) or outcome == original.outcome {
       expect rules == [original] and roles == [:kept]
     } else if not decide_outside.has(at) {
-      expect rules == [Rule { ..original, outcome }] and roles == [:changed]
+      if should_drop(selection, adjusted, at, outcome) {
+        expect rules.is_empty()
+      } else {
+        expect rules == [Rule { ..original, outcome }] and roles == [:changed]
+      }
     } else {
       copies = rules[..rules.size - 1]
       expect rules.last() == original and roles == List.filled(copies.size, Role.copy) + [:kept]
@@ -153,7 +187,48 @@ test "each of a run of edits does just what it should to every input and every r
     list = if rng.below(2) == 0 {
       check_clearing(selection)
     } else {
-      check_adjusting(selection, rng.below(5))
+      spared = rng.below(5)
+      check_adjusting(selection, outcome => raised(outcome, spared))
     }
   }
+}
+
+fn rules_named(names: [Str], world: World, edit rng: Rng) -> List<Rule<Int>> {
+  world.random_rules(edit rng).map(rule => Rule { ..rule, name: names[rng.below(names.size)] })
+}
+
+test "of rules that are named like copies, just the right ones are dropped" (seed: u64) {
+  var rng = random.new(seed)
+  world = World(each(Scale.all), edit rng)
+  names = ["a", "a (rise)", "a (rise) (é)", "a (b)", "a (b) c", "ab (c)", "", " ()"]
+  rules = rules_named(names, world, edit rng)
+  var list = RuleList(world.fields(), rules)
+  for _ in 0..3 {
+    selection = random_selection(world, list, edit rng) else continue
+    changes = List.filled_by(3, _ => rng.below(3))
+    list = check_adjusting(selection, outcome => changes[outcome])
+  }
+}
+
+// Keeps all of the grid's headings apart, so that a block has the same inputs after an adjustment.
+fn pinned(layout: Layout, list: RuleList<Int>) -> Layout {
+  grid = list.grid(layout)
+  headings = (grid.rows.levels + grid.columns.levels).flat_map(level => level)
+  Layout { ..layout, keep_apart: headings.map(heading => heading.condition) }
+}
+
+test "putting a surcharge on and taking it off gives the list back as it was written" (seed: u64) {
+  var rng = random.new(seed)
+  world = World(each(Scale.all), edit rng)
+
+  // Names repeat, and some come close to being a copy's.
+  names = ["a", "b", "a (b", "ab (c)", "a(b)", ""]
+  rules = rules_named(names, world, edit rng)
+  list = RuleList(world.fields(), rules)
+  layout = pinned(usable_layout(world, edit rng) else return, list)
+  cells = random_block(list.grid(layout), edit rng)
+
+  surcharged = list.grid(layout).adjust(cells, "peak", outcome => outcome + 1).list
+  undone = check_adjusting(select(world, surcharged, layout, cells), outcome => outcome - 1)
+  expect undone.rules == rules
 }
