@@ -144,3 +144,11 @@ test "a copy stays if a new copy of its original would take its inputs" {
     "light 12, kept from 1",
   ]
 }
+
+test "a copy that the same adjustment adds isn't an original" {
+  letters = Rule { ..light_letters(), name: "light (rise) (letters)", outcome: 20 }
+  leveled = RuleList(plain_rates().fields(), [letters, light()])
+    .grid(Layout { down: ["kg"], keep_apart: [at_most("kg", 5)] })
+    .adjust(block((0, 0), (1, 0)), "rise", _ => 25)
+  expect prices(leveled) == [25, 25, 12]
+}

@@ -1,7 +1,7 @@
 // Checks random edits against what should become of each rule, which is worked out input by input.
 
 import random { Rng }
-import rulegrid { Block, Condition, Grid, Layout, Revision, Role, Rule, RuleList, block }
+import rulegrid { Block, Condition, Grid, Layout, Revision, Role, Rule, RuleList, block, one_cell }
 import ./model { Input, decider, headings_over, meets, outcome_of }
 import ./worlds { Scale, World }
 
@@ -203,8 +203,14 @@ test "of rules that are named like copies, just the right ones are dropped" (see
   names = ["a", "a (rise)", "a (rise) (é)", "a (b)", "a (b) c", "ab (c)", "", " ()"]
   rules = rules_named(names, world, edit rng)
   var list = RuleList(world.fields(), rules)
-  for _ in 0..3 {
-    selection = random_selection(world, list, edit rng) else continue
+  for step in 0..4 {
+    // Adjusting every input changes many rules where they stand, which a small block seldom does.
+    selection = if step % 2 == 0 {
+      select(world, list, Layout {}, one_cell(0, 0))
+    } else {
+      random_selection(world, list, edit rng) else continue
+    }
+
     changes = List.filled_by(3, _ => rng.below(3))
     list = check_adjusting(selection, outcome => changes[outcome])
   }
