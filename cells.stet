@@ -86,7 +86,7 @@ fn RuleList.is_source(self, rule: Int, area: Space) -> Bool {
   claim result == @decides_within(rule, area)
 
   matched = area.intersection(@regions[rule].value) else return false
-  find_uncovered(matched, @regions[..rule]) is not none
+  has_uncovered(matched, @regions[..rule])
 }
 
 fn RuleList.has_gap_in(self, area: Space) -> Bool {

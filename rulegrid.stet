@@ -10,7 +10,7 @@ part proofs/agreement, proofs/layouts, proofs/revisions
 import json
 import unicode
 import ./core/carving { carve }
-import ./core/search { find_uncovered, is_covered, overlapping }
+import ./core/search { find_uncovered, has_uncovered, is_covered, overlapping }
 import ./core/space { Limit, Region, Space, count_holding, differ_only_in, in_any, joined_along }
 import ./core/value_set { ValueSet, is_rising }
 

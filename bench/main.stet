@@ -112,6 +112,32 @@ fn measure_half(title: Str, grid: Grid<Int>, half: Block) {
   )
 }
 
+// Takes a surcharge off a table that has a rule and a retail copy for each cell. The copies stand
+// where adjusting put them, and then all at the front.
+fn measure_undoing(title: Str, plain: RuleList<Int>) {
+  fields = plain.fields() + [choice_field("customer", ["retail", "staff"])]
+  layout = Layout { across: ["f0"], down: ["f1"], fixed: [one_of("customer", ["retail"])] }
+  named = List.filled_by(plain.rules.size, at => Rule {
+    ..plain.rules[at],
+    name: "cell {at}",
+    outcome: at,
+  })
+
+  all = block((0, 0), (49, 49))
+  peak = RuleList(fields, named).grid(layout).adjust(all, "peak", outcome => outcome + 1).list.rules
+  for rules in [peak, peak.sorted_by(rule => not rule.name.ends_with(")"))] {
+    list = RuleList(copy fields, rules)
+    start = Clock.monotonic()
+    grid = list.grid(layout)
+    cells = grid.cells().sum(row => row.size)
+    shown = Clock.monotonic()
+    removed = grid.adjust(all, "off", outcome => outcome - 1).removed.size
+    Console.print(
+      "{title}: {cells} cells in {(shown - start).ms()} ms, {removed} copies dropped in {(Clock.monotonic() - shown).ms()} ms"
+    )
+  }
+}
+
 fn main() {
   measure("40 rules, 5 fields", tangle(40, 5, 100))
   measure("40 rules, 20 fields", tangle(40, 20, 100))
@@ -131,4 +157,6 @@ fn main() {
   measure("200 rules, 20 fields", tangle(200, 20, 20))
   measure("32 exceptions, table of 8", exceptions_then_table(32, 2))
   measure("30 exceptions, table of 125", exceptions_then_table(30, 5))
+  measure_undoing("surcharged table", full_table(50, 50))
+  measure_undoing("surcharged tiers", tiers(50, 50))
 }

@@ -17,11 +17,7 @@ pub fn find_uncovered(whole: Space, covers: [Frozen<Region>]) -> List<Int>? {
     }
   }
 
-  // Of tiers such as "up to 1" and "up to 2", the last is the widest, and often enough alone.
-  for cover in reverse covers {
-    if cover.limits.all(limit => whole.is_within(limit)) { return none }
-  }
-
+  if is_within_one(whole, covers) { return none }
   nearby = overlapping(whole, covers)
   var pending: List<Space> = [whole], finishes = List.filled(nearby.size, 0)
   while pending.pop() is some(part) {
@@ -40,6 +36,41 @@ pub fn find_uncovered(whole: Space, covers: [Frozen<Region>]) -> List<Int>? {
   }
 
   none
+}
+
+// Before it searches, it takes away each cover that leaves a single piece, all in one pass. That
+// settles a table of tiers, in whatever order they come.
+pub fn has_uncovered(whole: Space, covers: [Frozen<Region>]) -> Bool {
+  claim result == any point: List<Int> { whole.has(point) and not is_covered(covers, point) }
+
+  if is_within_one(whole, covers) { return false }
+  var rest = whole, others = List<Frozen<Region>>()
+  for at, cover in reverse covers {
+    invariant every point: List<Int> {
+      (rest.has(point) and not is_covered(others, point))
+        == (whole.has(point) and not is_covered(covers[at..], point))
+    }
+
+    if not rest.may_overlap(cover.value) { continue }
+    edge = cover.limits.find_where(limit => not rest.is_within(limit)) else return false
+    if cover.limits[edge + 1..].all(limit => rest.is_within(limit)) {
+      rest = rest.outside(cover.limits[edge]) else return false
+    } else {
+      others.push(cover)
+    }
+  }
+
+  others.reverse()
+  find_uncovered(rest, others) is not none
+}
+
+fn is_within_one(whole: Space, covers: [Frozen<Region>]) -> Bool {
+  // Of tiers such as "up to 1" and "up to 2", the last is the widest, and often enough alone.
+  for cover in reverse covers {
+    if cover.limits.all(limit => whole.is_within(limit)) { return true }
+  }
+
+  false
 }
 
 pub fn overlapping(part: Space, covers: [Frozen<Region>]) -> List<Frozen<Region>> {

@@ -82,6 +82,30 @@ test "half of a table with a rule for each cell can be adjusted and cleared" {
   expect cleared.list.rules.size == 1250
 }
 
+test "a surcharge comes off a table that has a rule and a copy for each cell" {
+  is_tiered = each(false, true)
+
+  // They go from the cheapest to the dearest, which is a harder order than row by row.
+  rules = List
+    .filled_by(2500, at => Rule {
+      name: "cell {at}",
+      when: if is_tiered {
+        [at_most("a", at / 50), at_most("b", at % 50)]
+      } else {
+        [exactly("a", at / 50), exactly("b", at % 50)]
+      },
+      outcome: at / 50 + at % 50,
+    })
+    .sorted_by(rule => rule.outcome)
+
+  list = RuleList([number_field("a", 0, 49), number_field("b", 0, 49), number_field("c")], rules)
+  layout = Layout { down: ["a"], across: ["b"], fixed: [exactly("c", 0)] }
+  all = block((0, 0), (49, 49))
+  peak = list.grid(layout).adjust(all, "peak", price => price + 1).list
+  expect peak.rules.size == 5000
+  expect peak.grid(layout).adjust(all, "off", price => price - 1).list.rules == rules
+}
+
 test "a block that cuts through thirty nested headings makes a few rules for each" {
   // Each flag is only cut where all of the outer ones are 0. The last field is the outermost.
   names = List.filled_by(30, at => "f{at}")
