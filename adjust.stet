@@ -39,9 +39,11 @@ spec fn RuleList.is_adjusted_to(
       }
 }
 
+// Each rule is still there, and not just copies of it, unless it's listed as removed.
 spec fn RuleList.loses_no_rule_in(self, revision: Revision<Outcome>) -> Bool {
-  revision.removed.size == 0 and every from in 0..@rules.size {
-    any origin in revision.origins { origin.from == from and origin.role is :kept | :changed }
+  every from in 0..@rules.size {
+    revision.removed.has(from)
+      or any origin in revision.origins { origin.from == from and origin.role is :kept | :changed }
   }
 }
 
@@ -61,7 +63,9 @@ pub fn Grid.adjust<Outcome: Owned + Copy + Equal, E>(
     })
 
   claim if succeeds {
-    @list.is_accounted_for_in(result) and result.makes_no_dead_rule()
+    @list.is_accounted_for_in(result)
+      and result.makes_no_dead_rule()
+      and @list.loses_no_rule_in(result)
   }
 
   claim if succeeds {
@@ -93,6 +97,20 @@ pub fn Grid.adjust<Outcome: Owned + Copy + Equal, E>(
     }
   }
 
+  // It only drops a copy that it would change where it stands, and keeps an equal original.
+  claim if succeeds {
+    every from in result.removed {
+      @list.decides_in_any(from, @areas_of(cells))
+        and not @list.decides_outside(from, @areas_of(cells))
+        and change(@list.rules[from].outcome) != @list.rules[from].outcome
+        and result.keeps_original(from, @list.rules[from].name, change(@list.rules[from].outcome))
+    }
+  }
+
+  claim if succeeds {
+    every at in 0..result.origins.size { not result.has_spent_copy_at(at) }
+  }
+
   areas = @areas_of(cells)
   var outcomes = List<Outcome?>()
   for at, rule in @list.rules {
@@ -108,7 +126,7 @@ pub fn Grid.adjust<Outcome: Owned + Copy + Equal, E>(
     outcomes.push(if @list.is_source_in_any(at, areas) { change(rule.outcome) } else { none })
   }
 
-  @list.adjusted(areas, name, outcomes).without_spent_copies()
+  @list.without_spent_copies(@list.adjusted(areas, name, outcomes))
 }
 
 // Takes a new outcome for each rule that decides something in the areas, and none for each other.
@@ -120,6 +138,13 @@ fn RuleList.adjusted(self, areas: [Space], name: Str, outcomes: [Outcome?]) -> R
   }
 
   claim @is_accounted_for_in(result) and result.makes_no_dead_rule() and @loses_no_rule_in(result)
+  claim result.removed.size == 0
+  claim every point: List<Int> {
+    if @schema.inputs.has(point) and result.list.decider(point) is some(at) {
+      @decider(point) == result.origins[at].from
+    }
+  }
+
   claim every point: List<Int> {
     if @schema.inputs.has(point) {
       if in_any(areas, point)

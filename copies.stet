@@ -1,21 +1,106 @@
-// Drops the copies that an adjustment has changed back to their originals' outcomes.
+// Drops the copies that an adjustment has changed to their originals' outcomes.
 
 part of rulegrid
 
-// It starts from the end, since a copy's inputs may have to fall past later ones that go too.
-fn Revision.without_spent_copies(take self) -> Revision<Outcome> {
-  for at in reverse 0..@origins.size {
-    if @origins[at].role is :changed and @has_equal_original(at) and @list.is_redundant(at) {
-      @list.rules.remove(at)
-      @list.regions.remove(at)
-      @removed.insert(0, @origins.remove(at).from)
+// A saved list has no history, so only the names can tell.
+spec fn names_a_copy(name: Str, original: Str) -> Bool {
+  name.ends_with(")") and (original.bytes + " (").is_prefix_of(name.bytes)
+}
+
+// The rule here is an old one, which could be an original of that name, and now has the outcome.
+spec fn Revision.has_original_at(self, at: Int, name: Str, outcome: Outcome) -> Bool {
+  0 <= at < @origins.size
+    and at < @list.rules.size
+    and @origins[at].role is not :copy
+    and names_a_copy(name, @list.rules[at].name)
+    and @list.rules[at].outcome == outcome
+}
+
+// `from` is the copy's position in the old list.
+spec fn Revision.keeps_original(self, from: Int, name: Str, outcome: Outcome) -> Bool {
+  any at, origin in @origins { origin.from > from and @has_original_at(at, name, outcome) }
+}
+
+// Later rules would give this one's outcome to all of the inputs that it decides.
+spec fn RuleList.can_spare(self, rule: Int) -> Bool {
+  0 <= rule < @rules.size and every point: List<Int> {
+    if @schema.inputs.has(point) and @decider(point) == rule {
+      first_outcome(@schema, @rules[rule + 1..], point) == @rules[rule].outcome
+    }
+  }
+}
+
+spec fn Revision.has_spent_copy_at(self, at: Int) -> Bool {
+  @origins.get(at) is some(origin)
+    and origin.role is :changed
+    and @list.rules.get(at) is some(rule)
+    and @keeps_original(origin.from, rule.name, rule.outcome)
+    and @list.can_spare(at)
+}
+
+// It has only lost changed copies, whose originals it keeps.
+spec fn Revision.is_weeded_to(self, after: Revision<Outcome>) -> Bool {
+  @origins.size == @list.rules.size
+    and after.origins.size == after.list.rules.size
+    and (every now, origin in after.origins {
+      any at in 0..@origins.size {
+        @origins[at] == origin and identical(@list.rules[at], after.list.rules[now])
+      }
+    })
+    and (every origin in @origins { after.origins.has(origin) or after.removed.has(origin.from) })
+    and every from in after.removed {
+      any at, rule in @list.rules {
+        @origins[at].from == from
+          and @origins[at].role is :changed
+          and after.keeps_original(from, rule.name, rule.outcome)
+      }
+    }
+}
+
+// Each input has the very same outcome, or if a changed rule decided it, an equal one.
+spec fn Revision.has_outcomes_of(self, after: RuleList<Outcome>) -> Bool {
+  every point: List<Int> {
+    if @list.schema.inputs.has(point) {
+      identical(after.outcome_at(point), @list.outcome_at(point))
+        or after.outcome_at(point) == @list.outcome_at(point)
+          and @list.decider(point) is some(at)
+          and at < @origins.size
+          and @origins[at].role is :changed
+    }
+  }
+}
+
+// Takes an adjustment of this list.
+fn RuleList.without_spent_copies(self, take revision: Revision<Outcome>) -> Revision<Outcome> {
+  proved require @is_accounted_for_in(revision) and revision.makes_no_dead_rule()
+  proved require revision.removed.size == 0
+  claim @is_accounted_for_in(result) and result.makes_no_dead_rule()
+  claim (old revision).is_weeded_to(result) and (old revision).has_outcomes_of(result.list)
+  claim every at in 0..result.origins.size { not result.has_spent_copy_at(at) }
+
+  // It starts from the end, since a copy's inputs may have to fall past later ones that go too.
+  for at in reverse 0..revision.origins.size {
+    invariant @is_weeded_from(at, old revision, revision)
+
+    if revision.origins[at].role is :changed
+        and revision.has_equal_original(at)
+        and revision.list.is_redundant(at) {
+      spec before = revision
+      revision.list.remove(at)
+      revision.removed.insert(0, revision.origins.remove(at).from)
+      proof dropping_weeds(self, at, old revision, before, revision)
     }
   }
 
-  self
+  revision
 }
 
 fn Revision.has_equal_original(self, at: Int) -> Bool {
+  proved require 0 <= at < @origins.size and @origins.size == @list.rules.size
+  claim result == any later in at + 1..@origins.size {
+    @has_original_at(later, @list.rules[at].name, @list.rules[at].outcome)
+  }
+
   rule = @list.rules[at]
   for later in at + 1..@origins.size {
     original = @list.rules[later]
@@ -29,17 +114,37 @@ fn Revision.has_equal_original(self, at: Int) -> Bool {
   false
 }
 
-// A saved list has no history, so only the names can tell.
 fn is_copy_name(name: Str, original: Str) -> Bool {
-  name.ends_with(")") and name.strip_prefix(original) is some(rest) and rest.starts_with(" (")
+  claim result == names_a_copy(name, original)
+
+  name.ends_with(")") and name.bytes.strip_prefix(original) is some(rest) and rest.starts_with(" (")
 }
 
-// Whether later rules would give this one's outcome to all of the inputs that it decides.
 fn RuleList.is_redundant(self, rule: Int) -> Bool {
+  claim result == @can_spare(rule)
+
   matched = @schema.inputs.intersection(@regions[rule].value) else return true
   var settled = overlapping(matched, @regions[..rule])
   for later in rule + 1..@rules.size {
+    invariant every point: List<Int> {
+      if matched.has(point) {
+        if @decider(point) != rule {
+          is_covered(settled, point)
+        } else if is_covered(settled, point) {
+          first_outcome(@schema, @rules[rule + 1..], point) == @rules[rule].outcome
+        } else {
+          every passed in rule + 1..later { not @schema.meets_all(point, @rules[passed].when) }
+        }
+      }
+    }
+
     shared = matched.intersection(@regions[later].value) else continue
+    prove every point: List<Int> {
+      if shared.has(point) and not is_covered(settled, point) {
+        identical(first_outcome(@schema, @rules[rule + 1..], point), some(@rules[later].outcome))
+      }
+    }
+
     if @rules[later].outcome == @rules[rule].outcome {
       if shared == matched { return true }
       settled.push(@regions[later])
@@ -49,4 +154,13 @@ fn RuleList.is_redundant(self, rule: Int) -> Bool {
   }
 
   find_uncovered(matched, settled) is none
+}
+
+fn RuleList.remove(edit self, rule: Int) {
+  require 0 <= rule < @rules.size
+  claim identical(@schema, old @schema)
+  claim identical(@rules, (old @rules)[..rule] + (old @rules)[rule + 1..])
+
+  @rules.remove(rule)
+  @regions.remove(rule)
 }

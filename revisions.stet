@@ -28,11 +28,13 @@ spec fn RuleList.is_accounted_for_in(self, revision: Revision<Outcome>) -> Bool 
       0 <= origin.from < @rules.size
         and (origin.role is not :kept or identical(list.rules[at], @rules[origin.from]))
     })
-    // Only a copy or a piece is followed by more from the same rule.
+    // Only a copy or a piece is followed by more from the same rule, and a changed one is alone.
     and (every j in 0..origins.size {
       every i in 0..j {
         origins[i].from < origins[j].from
-          or origins[i].from == origins[j].from and origins[i].role is :copy | :piece
+          or origins[i].from == origins[j].from
+            and origins[i].role is :copy | :piece
+            and origins[j].role is not :changed
       }
     })
     and is_rising(removed)
@@ -77,6 +79,7 @@ spec fn RuleList.can_succeed(self, group: [Successor<Outcome>], from: Int) -> Bo
   0 <= from < @rules.size and every at, successor in group {
     @is_narrowing(successor.rule.when, from, [])
       and (at == group.size - 1 or successor.role is :copy | :piece)
+      and (at == 0 or successor.role is not :changed)
       and if successor.role is :kept {
         identical(successor.rule, @rules[from])
       } else {
@@ -104,7 +107,7 @@ fn RuleList.revised(self, successors: [List<Successor<Outcome>>]) -> Revision<Ou
   }
 
   claim every point: List<Int> {
-    if @schema.inputs.has(point) { @is_handed_on(point, successors, result.list) }
+    if @schema.inputs.has(point) { @is_handed_on(point, successors, result) }
   }
 
   var rules = List<Rule<Outcome>>(), origins = List<Origin>(), removed = List<Int>()
@@ -131,7 +134,7 @@ fn RuleList.revised(self, successors: [List<Successor<Outcome>>]) -> Revision<Ou
   proof account_is_true(self, successors, starts, revision)
   proof no_rule_is_dead(self, successors, starts, revision)
   prove every point: List<Int> {
-    if @schema.inputs.has(point) { @is_handed_on(point, successors, revision.list) }
+    if @schema.inputs.has(point) { @is_handed_on(point, successors, revision) }
   } by {
     heir_decides(self, successors, starts, revision, point)
   }
@@ -144,14 +147,17 @@ spec fn RuleList.is_handed_on(
   self,
   point: [Int],
   successors: [List<Successor<Outcome>>],
-  after: RuleList<Outcome>,
+  after: Revision<Outcome>,
 ) -> Bool {
   if @decider(point) is some(from)
       and from < successors.size
       and @heir(successors[from], point) is some(at) {
-    identical(after.outcome_at(point), some(successors[from][at].rule.outcome))
+    identical(after.list.outcome_at(point), some(successors[from][at].rule.outcome))
+      and after.list.decider(point) is some(now)
+      and after.origins.get(now)?.from == from
   } else {
-    after.outcome_at(point) is none or any group in successors { @heir(group, point) is not none }
+    after.list.outcome_at(point) is none
+      or any group in successors { @heir(group, point) is not none }
   }
 }
 

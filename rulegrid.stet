@@ -5,7 +5,7 @@ pub module
 
 part adjust, agreement, axes, cells, chart, clear, copies, cuts, fields, grid, headings, overrides
 part paint, problems, revisions, rules, wording
-part proofs/agreement, proofs/layouts, proofs/revisions
+part proofs/agreement, proofs/copies, proofs/layouts, proofs/revisions
 
 import json
 import unicode

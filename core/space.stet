@@ -166,7 +166,7 @@ pub fn Space.outside(self, limit: Limit) -> Space? {
     (result is some(part) and part.has(point)) == (@has(point) and not limit.has(point))
   }
 
-  @inside(Limit { field: limit.field, values: limit.values.complement() })
+  (copy self).inside(Limit { field: limit.field, values: limit.values.complement() })
 }
 
 pub fn Space.intersection(self, region: Region) -> Space? {

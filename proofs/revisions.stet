@@ -96,7 +96,7 @@ proof fn heir_decides<Outcome: Owned + Copy + Equal>(
     revision.list.decider(point) is some(now) and now == starts[from] + at
   }
 
-  claim list.is_handed_on(point, successors, revision.list)
+  claim list.is_handed_on(point, successors, revision)
 
   if list.decider(point) is some(from) and list.heir(successors[from], point) is some(at) {
     now = starts[from] + at
