@@ -124,6 +124,8 @@ fn RuleList.is_redundant(self, rule: Int) -> Bool {
   claim result == @can_spare(rule)
 
   matched = @schema.inputs.intersection(@regions[rule].value) else return true
+
+  // These have the inputs that the rule doesn't decide, and those that are known not to need it.
   var settled = overlapping(matched, @regions[..rule])
   for later in rule + 1..@rules.size {
     invariant every point: List<Int> {
@@ -139,12 +141,6 @@ fn RuleList.is_redundant(self, rule: Int) -> Bool {
     }
 
     shared = matched.intersection(@regions[later].value) else continue
-    prove every point: List<Int> {
-      if shared.has(point) and not is_covered(settled, point) {
-        identical(first_outcome(@schema, @rules[rule + 1..], point), some(@rules[later].outcome))
-      }
-    }
-
     if @rules[later].outcome == @rules[rule].outcome {
       if shared == matched { return true }
       settled.push(@regions[later])

@@ -79,10 +79,6 @@ proof fn dropping_keeps_account<Outcome: Owned + Copy + Equal>(
   require list.is_accounted_for_in(before)
   require every from in before.removed { before.origins[gone].from < from }
   claim list.is_accounted_for_in(after)
-
-  prove every at, origin in before.origins {
-    at == gone or origin.from != before.origins[gone].from
-  }
 }
 
 proof fn dropping_keeps_originals<Outcome: Owned + Copy + Equal>(
@@ -116,8 +112,6 @@ proof fn dropping_moves_deciders<Outcome: Owned + Copy + Equal>(
       before.list.outcome_at(point)
     },
   )
-
-  prove identical(after.list.rules, before.list.rules[..gone] + before.list.rules[gone + 1..])
 }
 
 proof fn dropping_keeps_outcomes<Outcome: Owned + Copy + Equal>(
@@ -157,8 +151,6 @@ proof fn dropping_kills_no_rule<Outcome: Owned + Copy + Equal>(
     if before.list.decider(point) is some(at) and at != gone {
       after.list.decider(point) is some(now) and now == if at < gone { at } else { at - 1 }
     }
-  } by {
-    dropping_moves_deciders(gone, before, after, point)
   }
 }
 
@@ -172,10 +164,7 @@ proof fn dropping_spends_no_later_copy<Outcome: Owned + Copy + Equal>(
   require before.drops(gone, after) and gone <= at < after.origins.size
   claim if after.has_spent_copy_at(at) { before.has_spent_copy_at(at + 1) }
 
-  prove identical(after.list.rules[at + 1..], before.list.rules[at + 2..])
   prove every point: List<Int> {
     if before.list.decider(point) == at + 1 { after.list.decider(point) == at }
-  } by {
-    dropping_moves_deciders(gone, before, after, point)
   }
 }
