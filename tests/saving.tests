@@ -1,5 +1,6 @@
 import json { Json }
-import rulegrid { Field, Layout, Rule, RuleList, at_most, number_field, one_cell }
+import rulegrid { Field, Layout, Rule, RuleList, at_least, at_most, number_field, one_cell }
+import ./shipping { plain_rates }
 
 type Usd = Decimal(2)
 type Rate = refused | price(Usd)
@@ -19,4 +20,52 @@ test "a caller can save painted rules, with outcomes of its own type, and load t
 
   cells = RuleList(saved.fields, saved.rules).grid(layout).cells()
   expect cells[0].map(cell => cell.content) == [:single(:price(1.50)), :single(:refused)]
+}
+
+data Tariff is Json { fields: List<Field>, rules: List<Rule<Int>> }
+
+fn tariff_of(list: RuleList<Int>) -> Tariff { Tariff { fields: list.fields(), rules: list.rules } }
+
+// Writes the JSON again, as a tool would that keeps numbers as doubles.
+fn rounded(node: json.Node) -> Text {
+  match node.value() {
+    :number(_) => "{node.float()}"
+    :list(items) => "[{items.map(rounded).join(",")}]"
+    :object(members) => {
+      written = members.map(member => "{json.quote(member.name)}:{rounded(member.value)}")
+      "\{{written.join(",")}}"
+    }
+    else => node.json()
+  }
+}
+
+fn through_doubles(list: RuleList<Int>) -> Tariff {
+  saved = json.parse(json.encode(tariff_of(list)))
+  json.decode<Tariff>(rounded(saved.root()))
+}
+
+test "a list that says \"at most\" comes back from a tool that keeps numbers as doubles" {
+  expect through_doubles(plain_rates()) == tariff_of(plain_rates())
+}
+
+test "a painted list whose field has no bounds comes back from such a tool" {
+  list = RuleList([number_field("n")], [Rule { name: "", when: [at_least("n", 100)], outcome: 1 }])
+  layout = Layout { down: ["n"] }
+  painted = list.grid(layout).paint(one_cell(0, 0), 2).list
+  loaded = through_doubles(painted)
+  expect loaded == tariff_of(painted)
+  expect RuleList(loaded.fields, loaded.rules).grid(layout).chart(outcome => "{outcome}").lines()
+    == ["n", "up to 99     2", "100 or more  1"]
+}
+
+test "a list that was saved with a number for its open end still loads" {
+  saved = [
+    `{"fields":[{"name":"zone","domain":{"choices":["home","EU","world"]}},`,
+    `{"name":"kg","domain":{"numbers":{"low":1,"high":30}}}],"rules":[`,
+    `{"name":"home","when":[{"field":"zone","allowed":{"one_of":["home"]}}],"outcome":5},`,
+    `{"name":"light","when":[{"field":"kg","allowed":`,
+    `{"ranges":[{"low":-9223372036854775808,"high":10}]}}],"outcome":12},`,
+    `{"name":"heavy EU","when":[{"field":"zone","allowed":{"one_of":["EU"]}}],"outcome":30}]}`,
+  ]
+  expect json.decode<Tariff>(saved.join("")) == tariff_of(plain_rates())
 }
