@@ -1,6 +1,8 @@
 import json { Json }
-import rulegrid { Field, Layout, Rule, RuleList, at_least, at_most, number_field, one_cell }
+import random
+import rulegrid { Field, Layout, Rule, RuleList, at_least, at_most, block, number_field, one_cell }
 import ./shipping { plain_rates }
+import ./worlds { World }
 
 type Usd = Decimal(2)
 type Rate = refused | price(Usd)
@@ -68,4 +70,24 @@ test "a list that was saved with a number for its open end still loads" {
     `{"name":"heavy EU","when":[{"field":"zone","allowed":{"one_of":["EU"]}}],"outcome":30}]}`,
   ]
   expect json.decode<Tariff>(saved.join("")) == tariff_of(plain_rates())
+}
+
+test "any list whose own numbers have at most 15 digits comes back, edited or not" (seed: u64) {
+  var rng = random.new(seed)
+  world = World(:lifelike, edit rng, farthest: 999_999_999_999_999)
+  var list = RuleList(world.fields(), world.random_rules(edit rng))
+  expect through_doubles(list) == tariff_of(list)
+
+  for _ in 0..4 {
+    grid = list.grid(world.random_layout(edit rng))
+    (height, width) = (grid.rows.size(), grid.columns.size())
+    cells = block((rng.below(height), rng.below(width)), (rng.below(height), rng.below(width)))
+    list = match rng.below(3) {
+      0 => grid.paint(cells, 9).list
+      1 => grid.adjust(cells, "rise", outcome => outcome + 1).list
+      else => grid.clear(cells).list
+    }
+
+    expect through_doubles(list) == tariff_of(list)
+  }
 }

@@ -17,10 +17,11 @@ data Dimension { field: Field, stretches: List<Span> = [] }
 
 pub type World { scale: Scale, dimensions: List<Dimension>, pub readonly inputs: List<Input> }
 
-pub fn World.new(scale: Scale, edit rng: Rng) -> World {
+// Apart from open ends, no number is farther from 0 than `farthest`.
+pub fn World.new(scale: Scale, edit rng: Rng, farthest: Int = 1 << 61) -> World {
   dimensions = match scale {
     :tiny => tiny_dimensions()
-    :lifelike => random_dimensions(edit rng)
+    :lifelike => random_dimensions(edit rng, farthest)
   }
 
   var inputs: List<Input> = [Map()]
@@ -64,22 +65,22 @@ fn one_by_one(name: Str, low: Int, high: Int) -> Dimension {
 }
 
 // The fewer the fields, the more values each has, which keeps the inputs to a few hundred.
-fn random_dimensions(edit rng: Rng) -> List<Dimension> {
+fn random_dimensions(edit rng: Rng, farthest: Int) -> List<Dimension> {
   shapes: List<List<Size>> = [[90], [24, 8], [10, 5, 4], [6, 4, 3, 3], [4, 2, 2, 2, 2, 2, 1]]
   var sizes = copy shapes[rng.below(shapes.size)]
   rng.shuffle(edit sizes)
   List.filled_by(sizes.size, at => if rng.below(3) == 0 {
     Dimension { field: choice_field("f{at}", List.filled_by(sizes[at], choice => "c{choice}")) }
   } else {
-    random_numbers(edit rng, "f{at}", sizes[at].ceil_div(2))
+    random_numbers(edit rng, "f{at}", sizes[at].ceil_div(2), farthest)
   })
 }
 
-fn random_numbers(edit rng: Rng, name: Str, stretch_count: Int) -> Dimension {
+fn random_numbers(edit rng: Rng, name: Str, stretch_count: Int, farthest: Int) -> Dimension {
   (below, above) = (rng.below(2), rng.below(2))
   var drawn = Set.of([Int.min_value()])
   while drawn.size < below + stretch_count + above {
-    reach = [5, 30_000, 30_000, 1 << 61][rng.below(4)]
+    reach = [5, 30_000, 30_000, farthest][rng.below(4)]
     drawn.add(rng.below(2 * reach) - reach)
   }
 
