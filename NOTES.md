@@ -19,6 +19,7 @@
 12. Their account is true: a rule that it calls kept is just as I wrote it, and every old rule is accounted for.
 13. Adjusting only ever drops a copy whose outcome it changed, and an original with that new outcome stays in the list.
 14. Where none of my rules is named like a copy, putting one surcharge on a block and then taking exactly that off the same inputs gives me back my list, just as I wrote it.
+15. A saved list whose own numbers have at most 15 digits comes back equal through a tool that keeps numbers as doubles.
 
 ## Other rules that a user would notice
 - Of several matching rules, the first one wins.

@@ -1,7 +1,12 @@
 // Sets of whole numbers, kept as spans so that a wide range costs no more than a narrow one.
 
-// The numbers from low to high, including both.
-pub data Span { low: Int, high: Int }
+import json { Json }
+
+// The numbers from low to high, including both. An end that's left out is open.
+pub data Span { low: Int = Int.min_value(), high: Int = Int.max_value() }
+
+// A tool that keeps numbers as doubles would round Int's extremes out of range.
+pub Span is Json { omits_defaults = true }
 
 pub fn Span.has(self, value: Int) -> Bool {
   claim result == (@low <= value and value <= @high)

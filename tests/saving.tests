@@ -1,6 +1,8 @@
 import json { Json }
 import random
-import rulegrid { Field, Layout, Rule, RuleList, at_least, at_most, block, number_field, one_cell }
+import rulegrid {
+  Field, Layout, Rule, RuleList, Span, at_least, at_most, block, number_field, one_cell,
+}
 import ./shipping { plain_rates }
 import ./worlds { World }
 
@@ -58,6 +60,13 @@ test "a painted list whose field has no bounds comes back from such a tool" {
   expect loaded == tariff_of(painted)
   expect RuleList(loaded.fields, loaded.rules).grid(layout).chart(outcome => "{outcome}").lines()
     == ["n", "up to 99     2", "100 or more  1"]
+}
+
+test "an open end is left out of the JSON, and no other is" {
+  expect json.encode(Span { low: Int.min_value(), high: 10 }) == `{"high":10}`
+  expect json.encode(Span { low: 100, high: Int.max_value() }) == `{"low":100}`
+  expect json.encode(Span { low: Int.min_value(), high: Int.max_value() }) == `{}`
+  expect json.encode(Span { low: 0, high: 0 }) == `{"low":0,"high":0}`
 }
 
 test "a list that was saved with a number for its open end still loads" {
