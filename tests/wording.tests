@@ -87,6 +87,26 @@ test "a label of choices reads back as those choices, whatever they're called" (
   }
 }
 
+fn label_of(choice: Str) -> Text { Allowed.one_of([choice]).label() }
+
+test label_of {
+  "EU"          => `EU`
+  "\u{feff}EU"  => `"\ufeffEU"`
+  "EU\u{200b}"  => `"EU\u200b"`
+  "E\u{ad}U"    => `"E\u00adU"`
+  "E\u{202e}U"  => `"E\u202eU"`
+  "EU\u{e0001}" => `"EU\udb40\udc01"`
+  "\u{200b}"    => `"\u200b"`
+  " EU"         => `" EU"`
+  "\u{a0}EU"    => `"\u00a0EU"`
+  "E\u{7f}U"    => `"E\u007fU"`
+  "E\nU"        => `"E\nU"`
+  "any but"     => `"any but"`
+  "any butter"  => `any butter`
+  "café"        => `café`
+  "café, bar"   => `"café, bar"`
+}
+
 test "a label lists all of its choices" {
   choices = List.filled_by(each(1..60), at => "zone {at}")
   listed = Allowed.one_of(choices).label()
