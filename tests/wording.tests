@@ -31,6 +31,20 @@ test "a label of ranges reads back as those ranges" (ends: [(Int, Int)]) {
   }
 }
 
+// What a person sees of a label: some characters leave no mark, and all white space looks alike.
+fn as_seen(label: Str) -> Text {
+  var seen = ""
+  for c in label.chars {
+    if c.is_space() {
+      seen.push(' ')
+    } else if not unicode.is_default_ignorable(c) and unicode.category(c) is not :control {
+      seen.push_char(c)
+    }
+  }
+
+  seen
+}
+
 // Reads a list of choices as a person would, who sees no whitespace that's outside quotes as more
 // than a gap between words.
 fn read_choices(label: Str) -> List<Text> {
@@ -74,6 +88,9 @@ test "a label of choices reads back as those choices, whatever they're called" (
     "\n",
     "\u{a0}",
     "\u{200b}",
+    "\u{85}",
+    "\u{e0001}",
+    "any but",
     other,
   ]
   for _ in 0..30 {
@@ -82,8 +99,18 @@ test "a label of choices reads back as those choices, whatever they're called" (
     })
 
     for allowed in [Allowed.one_of(choices), Allowed.none_of(choices)] {
+      expect as_seen(allowed.label()) == allowed.label()
       expect read_allowed(allowed.label()) == allowed
     }
+  }
+}
+
+test "a label shows any character that a choice holds, and reads back as that choice" {
+  for code in 0..=0x10_ffff {
+    c = Char.of(u32(code)) else continue
+    label = label_of("E{c}U")
+    expect as_seen(label) == label
+    expect read_allowed(label) == :one_of(["E{c}U"])
   }
 }
 
