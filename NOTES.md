@@ -20,6 +20,7 @@
 13. Adjusting only ever drops a copy whose outcome it changed, and an original with that new outcome stays in the list.
 14. Where none of my rules is named like a copy, putting one surcharge on a block and then taking exactly that off the same inputs gives me back my list, just as I wrote it.
 15. A saved list whose own numbers have at most 15 digits comes back equal through a tool that keeps numbers as doubles.
+16. A label shows every invisible character of a choice, and still reads back as exactly its choices.
 
 ## Other rules that a user would notice
 - Of several matching rules, the first one wins.
@@ -31,7 +32,7 @@
 - A rule is "newly dead" if it decided some input before a painting and decides none after it. Painting keeps a rule that was dead already, and one that only repeats what a later rule would say.
 - An inner field is cut afresh under each outer heading, and reads "any" where it doesn't matter, unless a fixed condition narrows it.
 - Choices keep the order that their field gives them, and only neighbors in that order merge.
-- A label quotes a choice, as JSON would, if it could be misread: "any", "nothing", one that starts with "any but", a blank one, or one with a comma, a quote, a control character or odd spacing.
+- A label quotes a choice, as JSON would, if it could be misread: "any", "nothing", "any but", one whose first words are "any but", a blank one, or one with a comma, a quote, an invisible character or odd spacing.
 - A field may be fixed and also go across or down, which narrows its headings. It may not go across or down twice.
 - Fixed conditions that no input meets are refused. A rule that no input meets is accepted, and so is a condition that goes past its field's range, but a range that ends before it starts is refused.
 - An input needs a value in range for every field, and its other entries are ignored.

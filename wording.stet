@@ -99,14 +99,36 @@ pub fn Allowed.label(self) -> Text {
 }
 
 fn choice_label(choice: Text) -> Text {
-  if could_be_misread(choice) { json.quote(choice) } else { choice }
+  if could_be_misread(choice) { quoted(choice) } else { choice }
+}
+
+// Returns a JSON string in which every character can be seen.
+fn quoted(choice: Str) -> Text {
+  claim result.starts_with(`"`)
+
+  var text = `"`
+  for c in json.quote(choice)[1..].chars {
+    if is_invisible(c) {
+      for unit in "{c}".to_utf16() { text.add("\\u{unit.hex(4)}") }
+    } else {
+      text.push_char(c)
+    }
+  }
+
+  text
+}
+
+// Whether it leaves no mark, or could be taken for a plain space.
+fn is_invisible(c: Char) -> Bool {
+  c is not ' '..='~'
+    and (unicode.is_default_ignorable(c) or unicode.category(c) is :control or c.is_space())
 }
 
 // Whether it looks like a label's own words or punctuation, or has parts that can't be seen.
 fn could_be_misread(choice: Str) -> Bool {
-  choice is "any" | "nothing"
+  choice is "any" | "any but" | "nothing"
     or choice.starts_with("any but ")
-    or choice.chars.any(c => c is ',' | '"' or c.is_unsafe_to_print())
+    or choice.chars.any(c => c is ',' | '"' or c.is_unsafe_to_print() or is_invisible(c))
     or unicode.display_width(choice) == 0
     or unicode.words(choice).join(" ") != choice
 }
