@@ -1,5 +1,6 @@
 import rulegrid {
-  Block, Rule, RuleList, Span, at_least, at_most, between, block, none_of, one_cell, one_of,
+  Block, Condition, Layout, Rule, RuleList, Span, Value, at_least, at_most, between, block,
+  choice_field, number_field, none_of, one_cell, one_of,
 }
 import ./shipping { account, plain_rates, rates_with_dead_rules, rates_with_staff, zone_by_kg }
 
@@ -57,6 +58,32 @@ test "a piece has one condition on the field that it narrows, and the rest as th
   expect pieces.size == 2
   expect pieces.has([abroad, between("kg", 11, 30)])
   expect pieces.has([from_2, to_99, one_of("zone", ["world"])])
+}
+
+// Clears the EU column of a list whose one rule has these conditions.
+fn without_eu(zones: List<Text>, when: List<Condition>) -> List<Rule<Int>> {
+  fields = [choice_field("zone", zones), number_field("kg", 1, 30)].list()
+  RuleList(fields, [Rule { name: "", when, outcome: 1 }])
+    .grid(Layout { across: ["zone"], keep_apart: [one_of("zone", ["EU"])] })
+    .clear(one_cell(0, 1)).list.rules
+}
+
+test "a piece of a rule that named no zone also decides a zone that's added later" {
+  pieces = without_eu(["home", "EU", "world"], [])
+  expect pieces.map(piece => piece.when) == [[none_of("zone", ["EU"])]]
+
+  later = RuleList([choice_field("zone", ["home", "EU", "world", "moon"])], pieces)
+  expect later.decide(Map<Text, Value>.of_pairs([("zone", :choice("moon"))]))?.outcome == 1
+}
+
+test "a piece lists what it keeps if its rule said \"one of\", or it keeps at most half" {
+  three: List<Text> = ["home", "EU", "world"]
+  abroad = none_of("zone", ["home"])
+  expect without_eu(three, [one_of("zone", three)]).map(piece => piece.when)
+    == [[one_of("zone", ["home", "world"])]]
+  expect without_eu(three, [abroad]).map(piece => piece.when) == [[one_of("zone", ["world"])]]
+  expect without_eu(three + ["moon"], [abroad]).map(piece => piece.when)
+    == [[one_of("zone", ["world", "moon"])]]
 }
 
 test "clearing refuses the blocks that painting does" {

@@ -1,7 +1,7 @@
 // Large lists. Work that grows too fast runs into the limit on a test's steps.
 
 import rulegrid {
-  Condition, Layout, Rule, RuleList, Value, at_least, at_most, between, block, choice_field,
+  Condition, Layout, Role, Rule, RuleList, Value, at_least, at_most, between, block, choice_field,
   exactly, none_of, number_field, one_cell, one_of,
 }
 
@@ -163,4 +163,26 @@ test "no call goes through all of a field's choices for each one of them" {
   expect grid.clear(rest).removed == [1]
   expect grid.adjust(rest, "rise", zone => zone + 2).list.rules.map(rule => rule.outcome)
     == [2, 0, 3]
+}
+
+test "an edit that sets one postcode apart names only that one in each rule" {
+  all = postcodes(200_000)
+  rules =
+    List.filled_by(400, at => Rule { name: "", when: [at_most("kg", at + 1)], outcome: at + 1 })
+  (first, others) = (one_of("to", [all[0]]), none_of("to", [all[0]]))
+  grid = RuleList([choice_field("to", all), number_field("kg", 1, 400)], rules)
+    .grid(Layout { down: ["to"], keep_apart: [first] })
+  expect grid.rows.size() == 2
+
+  for (revision, role, narrowed) in [
+    (grid.clear(one_cell(0, 0)), Role.piece, others),
+    (grid.adjust(one_cell(1, 0), "rise", price => price + 1), Role.copy, others),
+    (grid.adjust(one_cell(0, 0), "rise", price => price + 1), Role.copy, first),
+  ] {
+    expect revision.origins.count(origin => origin.role == role) == 400
+    for at, origin in revision.origins {
+      if origin.role != role { continue }
+      expect revision.list.rules[at].when == rules[origin.from].when + [narrowed]
+    }
+  }
 }
