@@ -1,8 +1,11 @@
 // Checks random edits against what should become of each rule, which is worked out input by input.
 
 import random { Rng }
-import rulegrid { Block, Condition, Grid, Layout, Revision, Role, Rule, RuleList, block, one_cell }
-import ./model { Input, decider, headings_over, meets, outcome_of }
+import rulegrid {
+  Block, Condition, Field, Grid, Layout, Revision, Role, Rule, RuleList, block, none_of, one_cell,
+  one_of,
+}
+import ./model { Input, decider, headings_over, meets, outcome_of, with_value }
 import ./worlds { Scale, World }
 
 // A block of a grid, with the inputs on each side of its edge and the rules that would paint it.
@@ -79,6 +82,25 @@ fn check_narrowing(rule: Rule<Int>, original: Rule<Int>, wanted: [Input], unwant
   }
 }
 
+// A narrowed field of choices names those that it keeps, in order. But if the original has no "one
+// of" on it, and fewer are left out, it names those.
+fn check_choices(rule: Rule<Int>, original: Rule<Int>, fields: [Field]) {
+  for field in fields {
+    :choices(choices) = field.domain else continue
+    written = original.when.filter(condition => condition.field == field.name)
+    now = rule.when.filter(condition => condition.field == field.name)
+    if now == written { continue }
+
+    kept = choices.filter(choice => meets(with_value(Map(), field.name, :choice(choice)), now))
+    left_out = choices.filter(choice => not kept.has(choice))
+    if written.any(condition => condition.allowed is :one_of(_)) or kept.size <= left_out.size {
+      expect now == [one_of(field.name, kept)]
+    } else {
+      expect now == [none_of(field.name, left_out)]
+    }
+  }
+}
+
 fn check_clearing(selection: Selection) -> RuleList<Int> {
   Selection { grid, cells, inside, outside, painted } = selection
   cleared = grid.clear(cells)
@@ -102,6 +124,7 @@ fn check_clearing(selection: Selection) -> RuleList<Int> {
     for piece in rules {
       expect piece.name == original.name and piece.outcome == original.outcome
       check_narrowing(piece, original, outside, inside)
+      check_choices(piece, original, grid.list.fields())
     }
   }
 
@@ -171,6 +194,7 @@ fn check_adjusting(selection: Selection, change: fn(Int) -> Int) -> RuleList<Int
       for rule in copies {
         expect rule.name == "{original.name} (rise)" and rule.outcome == outcome
         check_narrowing(rule, original, inside, outside)
+        check_choices(rule, original, grid.list.fields())
       }
     }
   }
