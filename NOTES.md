@@ -21,6 +21,7 @@
 14. Where none of my rules is named like a copy, putting one surcharge on a block and then taking exactly that off the same inputs gives me back my list, just as I wrote it.
 15. A saved list whose own numbers have at most 15 digits comes back equal through a tool that keeps numbers as doubles.
 16. A label shows every invisible character of a choice, and still reads back as exactly its choices.
+17. Where my rule has no "one of" on a field, a piece or a copy that narrows it names at most half of its choices.
 
 ## Other rules that a user would notice
 - Of several matching rules, the first one wins.
@@ -40,7 +41,7 @@
 - Painting always gives an outcome, so it can't make a cell empty. Clearing does that.
 - A painted rule names only the fields that it limits, with ranges that stop at the field's own ends.
 - A copy or a piece is as wide as it can be, so those of one rule may overlap. It narrows a field only if it would otherwise cross the block's edge.
-- In a copy or a piece, the conditions that stay come first. Those of narrowed fields follow in the fields' order, worded as a painted rule's are.
+- In a copy or a piece, the conditions that stay come first. Those of narrowed fields follow in the fields' order. Unless one is a "none of", it's worded as a painted rule's is.
 - An adjustment tries its change once for each rule that decides some input of the block, in the list's order.
 - Copies are dropped from the last to the first, so one that goes never holds back an earlier one.
 - A copy that an adjustment adds doesn't count as an original until the next adjustment.

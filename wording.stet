@@ -50,10 +50,38 @@ fn Schema.narrowed(self, written: [Condition], whole: Space, part: Space) -> Lis
 
     if whole.sides[at].is_within(part.sides[at].value) { continue }
     conditions.retain(condition => condition.field != field.name)
-    conditions.push(@condition_on(at, part))
+    conditions.push(
+      if has_one_of(written, field.name) {
+        @condition_on(at, part)
+      } else {
+        @shortest_condition_on(at, part)
+      }
+    )
   }
 
   conditions
+}
+
+// A rule that lists its choices mustn't come to match one that's added to the field later.
+fn has_one_of(conditions: [Condition], field: Str) -> Bool {
+  conditions.any(condition => condition.field == field and condition.allowed is :one_of(_))
+}
+
+// Names the choices that the area leaves out, if they're fewer than those that it has.
+fn Schema.shortest_condition_on(self, field: Size, area: Space) -> Condition {
+  require field < @fields.size and field < area.sides.size
+  claim result.fits(@fields) and @says(result, field, area.sides[field].value)
+  claim every point: List<Int> {
+    if @inputs.has(point) { @meets(point, result) == area.sides[field].has(point[field]) }
+  }
+
+  kept = area.sides[field]
+  if @fields[field].domain is :choices(choices) and choices.size < 2 * kept.count() {
+    left_out = @inputs.sides[field].intersection(kept.complement())
+    return none_of(@fields[field].name, choices_at(choices, left_out))
+  }
+
+  @condition_on(field, area)
 }
 
 fn Schema.is_limited(self, field: Size, area: Space) -> Bool {
@@ -81,7 +109,11 @@ fn Field.allowing(self, codes: ValueSet) -> Allowed {
   }
 
   :choices(choices) = @domain else return :ranges(codes.spans)
-  :one_of(codes.spans.flat_map(span => copy choices[span.low..=span.high]))
+  :one_of(choices_at(choices, codes))
+}
+
+fn choices_at(choices: [Text], codes: ValueSet) -> List<Text> {
+  codes.spans.flat_map(span => copy choices[span.low..=span.high])
 }
 
 // In English, as in "kg: 3 to 10". These types aren't Shown, since callers then couldn't save them

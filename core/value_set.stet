@@ -89,6 +89,8 @@ pub fn ValueSet.lowest(self) -> Int? {
 
 pub fn ValueSet.is_empty(self) -> Bool { @spans.is_empty() }
 
+pub fn ValueSet.count(self) -> Int { @spans.sum(span => span.high - span.low + 1) }
+
 pub fn ValueSet.contains(self, value: Int) -> Bool {
   claim result == @has(value)
 
