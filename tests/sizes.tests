@@ -4,6 +4,7 @@ import rulegrid {
   Condition, Layout, Role, Rule, RuleList, Value, at_least, at_most, between, block, choice_field,
   exactly, none_of, number_field, one_cell, one_of,
 }
+import ./shipping { postcodes }
 
 test "two thousand \"up to\" weights can be shown and painted" {
   rules = List.filled_by(2000, at => Rule { name: "", when: [at_most("kg", at + 1)], outcome: at })
@@ -125,8 +126,6 @@ test "a block that cuts through thirty nested headings makes a few rules for eac
   expect raised.origins.count(origin => origin.role is :copy) == 29
   expect grid.clear(cells).origins.map(origin => origin.from) == [0, 30, 30]
 }
-
-fn postcodes(count: Size) -> List<Text> { List.filled_by(count, at => "{1_000_000 + at}") }
 
 test "zones that list 200,000 postcodes can be loaded and painted" {
   all = postcodes(200_000)

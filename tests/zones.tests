@@ -1,0 +1,39 @@
+// Tariffs whose zones are scattered over many postcodes. Work that grows too fast runs into a
+// test's limits.
+
+import rulegrid {
+  Cell, Layout, Rule, RuleList, Span, at_most, choice_field, exactly, number_field, one_of,
+}
+import ./shipping { postcodes }
+
+// Zone z has the postcodes whose positions leave z when they're divided by the number of zones.
+fn zones_in_turn(all: [Text], count: Size) -> List<List<Text>> {
+  List.filled_by(count, zone => List.filled_by(all.size / count, at => all[count * at + zone]))
+}
+
+// For each zone z, and then each weight k, a rule gives 100 z + k for up to k kg.
+fn tariff(all: [Text], zones: [List<Text>], weights: Size) -> RuleList<Int> {
+  rules = List.filled_by(zones.size * weights, at => {
+    (zone, kg) = (at / weights, at % weights + 1)
+    Rule {
+      name: "",
+      when: [one_of("to", zones[zone]), at_most("kg", kg)],
+      outcome: 100 * zone + kg,
+    }
+  })
+
+  RuleList([choice_field("to", all), number_field("kg", 1, weights)], rules)
+}
+
+test "weights can be nested under each of 200,000 postcodes" {
+  all = postcodes(200_000)
+  grid = tariff(all, zones_in_turn(all, 2), 5).grid(Layout { down: ["to", "kg"] })
+  expect grid.rows.size() == 1_000_000
+  for at, heading in grid.rows.levels[0] {
+    expect heading.label == all[at] and heading.lines == Span { low: 5 * at, high: 5 * at + 4 }
+  }
+
+  expect grid.conditions(7, 0) == [one_of("to", [all[1]]), exactly("kg", 3)]
+  expect grid.cell(7, 0) == Cell { content: :single(103), sources: [7], has_gap: false }
+  expect grid.cell(999_999, 0) == Cell { content: :single(105), sources: [9], has_gap: false }
+}
