@@ -2,7 +2,7 @@
 // test's limits.
 
 import rulegrid {
-  Cell, Layout, Rule, RuleList, Span, at_most, choice_field, exactly, number_field, one_of,
+  Cell, Layout, Rule, RuleList, Span, at_most, choice_field, exactly, none_of, number_field, one_of,
 }
 import ./shipping { postcodes }
 
@@ -36,4 +36,19 @@ test "weights can be nested under each of 200,000 postcodes" {
   expect grid.conditions(7, 0) == [one_of("to", [all[1]]), exactly("kg", 3)]
   expect grid.cell(7, 0) == Cell { content: :single(103), sources: [7], has_gap: false }
   expect grid.cell(999_999, 0) == Cell { content: :single(105), sources: [9], has_gap: false }
+}
+
+test "no layout goes through a whole zone for each postcode" {
+  all = postcodes(150_000)
+  zones = zones_in_turn(all, 3)
+  var layout = each(
+    Layout { down: ["to", "kg"] },
+    Layout { across: ["kg", "to"] },
+    Layout { down: ["to"], across: ["kg"] },
+  )
+
+  is_fixed = each(false, true)
+  if is_fixed { layout.fixed = [none_of("to", zones[2])] }
+  cells = tariff(all, zones, 2).grid(layout).cells().sum(row => row.size)
+  expect cells == if is_fixed { 200_000 } else { 300_000 }
 }
