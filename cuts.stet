@@ -83,7 +83,7 @@ fn RuleList.cuts_of(self, area: Space, field: Size, keep_apart: [Limit]) -> List
   }
 
   rules = @split_rules(area, field)
-  kept = keep_apart.filter(limit => limit.field == field).map(limit => limit.values)
+  kept = keep_apart.filter(limit => limit.field == field).map(limit => limit.values.value)
   prove every a: Int, b: Int {
     are_kept_apart(keep_apart, field, a, b) == any values in kept { values.has(a) != values.has(b) }
   }

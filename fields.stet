@@ -252,7 +252,7 @@ fn Schema.region_of(self, conditions: [Condition]) -> Region {
 
 fn Schema.limit_of(self, condition: Condition) -> Limit {
   claim succeeds == condition.fits(@fields)
-  claim if succeeds { @says(condition, result.field, result.values) }
+  claim if succeeds { @says(condition, result.field, result.values.value) }
   claim if succeeds {
     every point: List<Int> {
       if @inputs.has(point) { result.has(point) == @meets(point, condition) }
@@ -260,7 +260,7 @@ fn Schema.limit_of(self, condition: Condition) -> Limit {
   }
 
   field = @position_of(condition.field)
-  Limit { field, values: @fields[field].codes_of(condition.allowed, @indexes[field]) }
+  Limit { field, values: Frozen.of(@fields[field].codes_of(condition.allowed, @indexes[field])) }
 }
 
 fn Field.codes_of(self, allowed: Allowed, index: ChoiceIndex) -> ValueSet {

@@ -10,7 +10,7 @@ fn cover(limits: [(Size, Int, Int)]) -> Frozen<Region> {
   Frozen.of(Region {
     limits: limits.map(((field, low, high)) => Limit {
       field,
-      values: ValueSet([Span { low, high }]),
+      values: Frozen.of(ValueSet([Span { low, high }])),
     }),
   })
 }

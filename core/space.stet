@@ -9,8 +9,8 @@ pub spec fn differ_only_in(field: Int, a: [Int], b: [Int]) -> Bool {
     and every at in 0..a.size { at == field or a[at] == b[at] }
 }
 
-// Asks that one field has one of some values.
-pub data Limit { field: Size, values: ValueSet }
+// Asks that one field has one of some values. Its copies share them, since there may be very many.
+pub data Limit { field: Size, values: Frozen<ValueSet> }
 
 pub spec fn Limit.has(self, point: [Int]) -> Bool {
   @field < point.size and @values.has(point[@field])
@@ -146,10 +146,16 @@ pub fn Space.inside(take self, limit: Limit) -> Space? {
     (result is some(part) and part.has(point)) == ((old self).has(point) and limit.has(point))
   }
 
-  side = @sides[limit.field].intersection(limit.values)
+  if @is_within(limit) { return self }
+  side = if limit.values.is_within(@sides[limit.field].value) {
+    limit.values
+  } else {
+    Frozen.of(@sides[limit.field].intersection(limit.values.value))
+  }
+
   if side.is_empty() { return none }
   var sides = @sides
-  sides[limit.field] = Frozen.of(side)
+  sides[limit.field] = side
   Space { sides }
 }
 
@@ -166,7 +172,7 @@ pub fn Space.outside(self, limit: Limit) -> Space? {
     (result is some(part) and part.has(point)) == (@has(point) and not limit.has(point))
   }
 
-  (copy self).inside(Limit { field: limit.field, values: limit.values.complement() })
+  (copy self).inside(Limit { field: limit.field, values: Frozen.of(limit.values.complement()) })
 }
 
 pub fn Space.intersection(self, region: Region) -> Space? {
@@ -218,21 +224,21 @@ pub fn Space.may_overlap(self, region: Region) -> Bool {
   }
 
   for limit in region.limits {
-    if not @sides[limit.field].overlaps(limit.values) { return false }
+    if not @sides[limit.field].overlaps(limit.values.value) { return false }
   }
 
   true
 }
 
 pub fn Space.is_within(self, limit: Limit) -> Bool {
-  claim limit.field < @sides.size and result == @sides[limit.field].is_part_of(limit.values)
+  claim limit.field < @sides.size and result == @sides[limit.field].is_part_of(limit.values.value)
   claim if result {
     every point: List<Int> {
       if @has(point) { limit.has(point) }
     }
   }
 
-  @sides[limit.field].is_within(limit.values)
+  @sides[limit.field].is_within(limit.values.value)
 }
 
 pub spec fn in_any(parts: [Space], point: [Int]) -> Bool {
@@ -272,7 +278,11 @@ pub fn Space.split(self, field: Size, cuts: [Int]) -> List<Space> {
       band.narrows(self, [field]) and band.sides[field].is_slice_of(@sides[field].value, cuts)
     }
 
-    onward = Limit { field, values: ValueSet([Span { low: cut, high: Int.max_value() }]) }
+    onward = Limit {
+      field,
+      values: Frozen.of(ValueSet([Span { low: cut, high: Int.max_value() }])),
+    }
+
     if rest.outside(onward) is some(band) { bands.push(band) }
     rest = rest.inside(onward) else return bands
   }
@@ -346,9 +356,7 @@ pub fn Space.region_in(self, whole: Space) -> Region {
 
   var limits = List<Limit>()
   for field, side in @sides {
-    if not whole.sides[field].is_within(side.value) {
-      limits.push(Limit { field, values: side.value })
-    }
+    if not whole.sides[field].is_within(side.value) { limits.push(Limit { field, values: side }) }
   }
 
   Region { limits }
@@ -388,7 +396,7 @@ fn Space.stretched(self, field: Size, whole: Space, holes: [Space]) -> Space {
   var wider = Space { sides }
   for hole in holes {
     if not wider.overlaps(hole) { continue }
-    wider = wider.outside(Limit { field, values: hole.sides[field].value })
+    wider = wider.outside(Limit { field, values: hole.sides[field] })
       else panic("the values that it started with are still free")
   }
 

@@ -132,7 +132,7 @@ proof fn band_is_cut_deeper<Outcome: Owned + Copy + Equal>(
 
 spec fn Schema.are_limits_of(self, limits: [Limit], conditions: [Condition]) -> Bool {
   limits.size == conditions.size
-    and every at, limit in limits { @says(conditions[at], limit.field, limit.values) }
+    and every at, limit in limits { @says(conditions[at], limit.field, limit.values.value) }
 }
 
 // The limits keep two values apart just if the conditions that they were made from do.
