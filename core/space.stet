@@ -265,30 +265,28 @@ pub fn Space.split(self, field: Size, cuts: [Int]) -> List<Space> {
     band.narrows(self, [field]) and band.sides[field].is_slice_of(@sides[field].value, cuts)
   }
 
-  var bands = List<Space>(), rest = self
+  // Each band is taken from the whole, since making the rest each time would copy a scattered side.
+  var bands = List<Space>(), low = Int.min_value()
   for at, cut in cuts {
-    invariant @is_tiled_by(bands + [rest])
-    invariant rest.narrows(self, [field])
-    invariant every value: Int {
-      rest.sides[field].has(value)
-        == (@sides[field].has(value) and (at == 0 or cuts[at - 1] <= value))
+    invariant low == if at == 0 { Int.min_value() } else { cuts[at - 1] }
+    invariant every point: List<Int> {
+      count_holding(bands, point) == if @has(point) and point[field] < low { 1 } else { 0 }
     }
 
     invariant every band in bands {
       band.narrows(self, [field]) and band.sides[field].is_slice_of(@sides[field].value, cuts)
     }
 
-    onward = Limit {
-      field,
-      values: Frozen.of(ValueSet([Span { low: cut, high: Int.max_value() }])),
-    }
-
-    if rest.outside(onward) is some(band) { bands.push(band) }
-    rest = rest.inside(onward) else return bands
+    if low < cut and @between(field, low, cut - 1) is some(band) { bands.push(band) }
+    low = cut
   }
 
-  bands.push(rest)
+  if @between(field, low, Int.max_value()) is some(band) { bands.push(band) }
   bands
+}
+
+fn Space.between(self, field: Size, low: Int, high: Int) -> Space? {
+  (copy self).inside(Limit { field, values: Frozen.of(ValueSet([Span { low, high }])) })
 }
 
 pub spec fn Space.includes_one_of(self, parts: [Space]) -> Bool {

@@ -139,8 +139,8 @@ fn ValueSet.first_reaching(self, value: Int) -> Int {
 pub fn ValueSet.intersection(self, other: ValueSet) -> ValueSet {
   claim every value: Int { result.has(value) == (@has(value) and other.has(value)) }
 
-  lowest = @lowest() else return self
-  var spans = List<Span>(), i = 0, j = other.first_reaching(lowest)
+  lowest = max(@lowest() else return self, other.lowest() else return other)
+  var spans = List<Span>(), i = @first_reaching(lowest), j = other.first_reaching(lowest)
   while i < @spans.size and j < other.spans.size {
     invariant if i < @spans.size and j < other.spans.size {
       every done in spans { done.high + 1 < max(@spans[i].low, other.spans[j].low) }
