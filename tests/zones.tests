@@ -2,7 +2,8 @@
 // test's limits.
 
 import rulegrid {
-  Cell, Layout, Rule, RuleList, Span, at_most, choice_field, exactly, none_of, number_field, one_of,
+  Cell, Edit, Layout, Revision, Role, Rule, RuleList, Span, at_most, choice_field, exactly, none_of,
+  number_field, one_cell, one_of,
 }
 import ./shipping { postcodes }
 
@@ -51,4 +52,30 @@ test "no layout goes through a whole zone for each postcode" {
   if is_fixed { layout.fixed = [none_of("to", zones[2])] }
   cells = tariff(all, zones, 2).grid(layout).cells().sum(row => row.size)
   expect cells == if is_fixed { 200_000 } else { 300_000 }
+}
+
+test "eight zones that take turns over 200,000 postcodes can be shown, painted and cleared" {
+  set_time_limit(120s)
+  all = postcodes(200_000)
+  zones = zones_in_turn(all, 8)
+  list = tariff(all, zones, 50)
+  grid = list.grid(Layout { down: ["kg"] })
+  expect grid.cells().map(row => row[0]) == List.filled_by(50, row => Cell<Int> {
+    content: :mixed,
+    sources: List.filled_by(8, zone => 50 * zone + row),
+    has_gap: false,
+  })
+
+  lightest = List.filled_by(8, zone => 50 * zone)
+  expect grid.paint(one_cell(0, 0), 9) is Edit { added: 1, removed, .. } and removed == lightest
+  expect grid.clear(one_cell(0, 0)) is Revision { origins, removed, .. }
+    and removed == lightest
+    and origins.map(origin => origin.role) == List.filled(392, Role.piece)
+
+  in_zone_3 = list.grid(Layout { down: ["kg"], fixed: [one_of("to", zones[3])] }).cells()
+  expect in_zone_3.map(row => row[0]) == List.filled_by(50, row => Cell<Int> {
+    content: :single(301 + row),
+    sources: [150 + row],
+    has_gap: false,
+  })
 }
