@@ -1,9 +1,10 @@
 // Tariffs whose zones are scattered over many postcodes. Work that grows too fast runs into a
 // test's limits.
 
+import random
 import rulegrid {
-  Cell, Edit, Layout, Revision, Role, Rule, RuleList, Span, at_most, choice_field, exactly, none_of,
-  number_field, one_cell, one_of,
+  Cell, Edit, Grid, Layout, Origin, Revision, Role, Rule, RuleList, Span, at_most, block,
+  choice_field, exactly, none_of, number_field, one_cell, one_of,
 }
 import ./shipping { postcodes }
 
@@ -78,4 +79,24 @@ test "eight zones that take turns over 200,000 postcodes can be shown, painted a
     sources: [150 + row],
     has_gap: false,
   })
+}
+
+// The cells of a grid, and the accounts of three edits of its first few rows.
+fn cells_and_accounts(grid: Grid<Int>) -> (List<List<Cell<Int>>>, List<Int>, List<Origin>) {
+  light = block((0, 0), (9, 0))
+  origins = grid.clear(light).origins + grid.adjust(light, "rise", price => price + 1).origins
+  (grid.cells(), grid.paint(light, 0).removed, origins)
+}
+
+test "zones that are scattered at random show and edit as they would if they were neighbors" {
+  var rng = random.new(1), all = postcodes(24_000)
+  zones = List.filled_by(8, zone => copy all[3000 * zone..3000 * (zone + 1)])
+  layout = Layout {
+    down: ["kg"],
+    fixed: each([], [one_of("to", zones[3])], [none_of("to", zones[3])]),
+  }
+
+  together = cells_and_accounts(tariff(all, zones, 50).grid(layout))
+  rng.shuffle(edit all)
+  expect cells_and_accounts(tariff(all, zones, 50).grid(layout)) == together
 }
