@@ -260,7 +260,11 @@ fn Schema.limit_of(self, condition: Condition) -> Limit {
   }
 
   field = @position_of(condition.field)
-  Limit { field, values: Frozen.of(@fields[field].codes_of(condition.allowed, @indexes[field])) }
+  var codes = @fields[field].codes_of(condition.allowed, @indexes[field])
+
+  // A scattered set is only quick to compare if it has no open end.
+  if condition.allowed is :none_of(_) { codes = codes.intersection(@inputs.sides[field].value) }
+  Limit { field, values: Frozen.of(codes) }
 }
 
 fn Field.codes_of(self, allowed: Allowed, index: ChoiceIndex) -> ValueSet {

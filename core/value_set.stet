@@ -1,5 +1,6 @@
 // Sets of whole numbers, kept as spans so that a wide range costs no more than a narrow one.
 
+import bitset { BitSet }
 import json { Json }
 
 // The numbers from low to high, including both. An end that's left out is open.
@@ -15,8 +16,19 @@ pub fn Span.has(self, value: Int) -> Bool {
 }
 
 // The spans are in order and never touch, so equal sets have equal spans.
-pub type ValueSet { pub readonly spans: List<Span> }
+pub type ValueSet {
+  pub readonly spans: List<Span>,
+  // A scattered set has its numbers as bits too, so that two can be compared 64 numbers at a time.
+  bits: Frozen<BitSet>?,
+}
   claim is_tidy(@spans)
+  claim if @bits is some(bits) {
+    every value: Int { bits.has(value) == in_spans(@spans, value) }
+  }
+
+pub ValueSet is Equal {
+  fn equals(self, other: ValueSet) -> Bool { @spans == other.spans }
+}
 
 spec fn is_tidy(spans: [Span]) -> Bool {
   (every span in spans { span.low <= span.high }) and every j in 0..spans.size {
@@ -48,6 +60,14 @@ pub fn ValueSet.new(spans: [Span]) -> ValueSet {
   require spans.all(span => span.low <= span.high)
   claim every value: Int { result.has(value) == in_spans(spans, value) }
 
+  ValueSet.of_tidy(tidied(spans))
+}
+
+fn tidied(spans: [Span]) -> List<Span> {
+  proved require every span in spans { span.low <= span.high }
+  claim is_tidy(result)
+  claim every value: Int { in_spans(result, value) == in_spans(spans, value) }
+
   sorted = spans.sorted_by(span => span.low)
   var merged = List<Span>()
   for at, span in sorted {
@@ -59,7 +79,40 @@ pub fn ValueSet.new(spans: [Span]) -> ValueSet {
     add_span(edit merged, span)
   }
 
-  ValueSet { spans: merged }
+  merged
+}
+
+fn ValueSet.of_tidy(take spans: List<Span>) -> ValueSet {
+  proved require is_tidy(spans)
+  claim result.spans == old spans
+
+  bits = if is_scattered(spans) { Frozen.of(bits_of(spans)) } else { none }
+  ValueSet { spans, bits }
+}
+
+// Bits pay where there are many spans, and at most eight words of bits for each.
+fn is_scattered(spans: [Span]) -> Bool {
+  spans.size >= 32
+    and spans[0].low >= 0
+    and spans[spans.size - 1].high < min(8 * 64 * spans.size, Size.largest())
+}
+
+fn bits_of(spans: [Span]) -> BitSet {
+  proved require every span in spans { 0 <= span.low <= span.high < Size.largest() }
+  claim every value: Int { result.has(value) == in_spans(spans, value) }
+
+  var bits = BitSet.new()
+  for at, span in reverse spans {
+    invariant every value: Int { bits.has(value) == in_spans(spans[at..], value) }
+
+    if span.low == span.high {
+      bits.add(span.low)
+    } else {
+      _ = bits.add_range(span.low, span.high + 1)
+    }
+  }
+
+  bits
 }
 
 fn add_span(edit spans: List<Span>, span: Span) {
@@ -100,6 +153,20 @@ pub fn ValueSet.contains(self, value: Int) -> Bool {
 pub fn ValueSet.overlaps(self, other: ValueSet) -> Bool {
   claim result == any value: Int { @has(value) and other.has(value) }
 
+  if @spans is [a] and other.spans is [b] {
+    spec shared = max(a.low, b.low)
+    prove if shared <= min(a.high, b.high) { @has(shared) and other.has(shared) }
+    return a.low <= b.high and b.low <= a.high
+  }
+
+  if @bits is some(mine) and other.bits is some(theirs) { return mine.has_any(theirs.value) }
+  if @spans.size <= other.spans.size { @reaches_into(other) } else { other.reaches_into(self) }
+}
+
+// Searches the other set once for each of this one's spans.
+fn ValueSet.reaches_into(self, other: ValueSet) -> Bool {
+  claim result == any value: Int { @has(value) and other.has(value) }
+
   for span in @spans {
     at = other.first_reaching(span.low)
     if at < other.spans.size and other.spans[at].low <= span.high {
@@ -115,6 +182,12 @@ pub fn ValueSet.overlaps(self, other: ValueSet) -> Bool {
 pub fn ValueSet.is_within(self, other: ValueSet) -> Bool {
   claim result == @is_part_of(other)
 
+  if @spans is [a] and other.spans is [b] {
+    prove @has(a.low) and @has(a.high)
+    return b.low <= a.low and a.high <= b.high
+  }
+
+  if @bits is some(mine) and other.bits is some(theirs) { return theirs.has_all(mine.value) }
   for span in @spans {
     prove @has(span.high) and @has(span.low)
     around = other.spans.get(other.first_reaching(span.high)) else return false
@@ -160,7 +233,7 @@ pub fn ValueSet.intersection(self, other: ValueSet) -> ValueSet {
     if mine.high < theirs.high { i += 1 } else { j += 1 }
   }
 
-  ValueSet { spans }
+  ValueSet.of_tidy(spans)
 }
 
 pub fn ValueSet.complement(self) -> ValueSet {
@@ -172,18 +245,19 @@ pub fn ValueSet.complement(self) -> ValueSet {
     invariant every value: Int { in_spans(gaps, value) == (value < low and not @has(value)) }
 
     if low < span.low { gaps.push(Span { low, high: span.low - 1 }) }
-    if span.high == Int.max_value() { return ValueSet { spans: gaps } }
+    if span.high == Int.max_value() { return ValueSet.of_tidy(gaps) }
     low = span.high + 1
   }
 
   gaps.push(Span { low, high: Int.max_value() })
-  ValueSet { spans: gaps }
+  ValueSet.of_tidy(gaps)
 }
 
 pub fn ValueSet.union(self, other: ValueSet) -> ValueSet {
   claim every value: Int { result.has(value) == (@has(value) or other.has(value)) }
 
-  ValueSet(@spans + other.spans)
+  // It gets no bits, since a block's rows are joined one at a time.
+  ValueSet { spans: tidied(@spans + other.spans), bits: none }
 }
 
 // Returns each number that's in the set when the one below it isn't, or the reverse.
