@@ -32,6 +32,7 @@ spec fn RuleList.is_adjusted_to(
     or role is :copy
       and rule.name == "{original.name} ({name})"
       and identical(rule.outcome, outcome)
+      and @schema.is_brief(rule.when, original.when)
       and every point: List<Int> {
         if @schema.inputs.has(point) and @schema.meets_all(point, rule.when) {
           in_any(areas, point) and @schema.meets_all(point, original.when)

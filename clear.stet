@@ -22,6 +22,7 @@ spec fn RuleList.is_cleared_to(
     and rule.name == original.name
     and identical(rule.outcome, original.outcome)
     and @is_narrowing(rule.when, from, areas)
+    and @schema.is_brief(rule.when, original.when)
 }
 
 // Returns the list in which no rule matches these cells' inputs. This grid doesn't change.

@@ -166,6 +166,7 @@ spec fn RuleList.is_handed_on(
 fn RuleList.narrowings(self, rule: Int, holes: [Space]) -> List<List<Condition>> {
   require 0 <= rule < @rules.size
   claim every when in result { @is_narrowing(when, rule, holes) }
+  claim every when in result { @schema.is_brief(when, @rules[rule].when) }
   claim every point: List<Int> {
     if @schema.inputs.has(point) and @decider(point) == rule and not in_any(holes, point) {
       any when in result { @schema.meets_all(point, when) }

@@ -25,12 +25,32 @@ fn Schema.conditions_of(self, area: Space) -> List<Condition> {
   conditions
 }
 
+spec fn Condition.names_at_most_half(self, fields: [Field]) -> Bool {
+  every field in fields {
+    if field.name == @field
+        and field.domain is :choices(choices)
+        and @allowed is :one_of(named) | :none_of(named) {
+      2 * named.size <= choices.size
+    }
+  }
+}
+
+// No new condition names most of a field's choices, unless a written one listed some of them.
+spec fn Schema.is_brief(self, conditions: [Condition], written: [Condition]) -> Bool {
+  every condition in conditions {
+    written.has(condition) or condition.names_at_most_half(@fields) or any other in written {
+      other.field == condition.field and other.allowed is :one_of(_)
+    }
+  }
+}
+
 // Rewords the conditions that the whole meets so that only a part of it does.
 fn Schema.narrowed(self, written: [Condition], whole: Space, part: Space) -> List<Condition> {
   proved require all_fit(written, @fields)
     and @is_view_of(whole, written)
     and part.is_part_of(whole)
   claim all_fit(result, @fields) and @is_view_of(part, result)
+  claim @is_brief(result, written)
 
   proof space.sides_are_parts(part, whole)
   proof space.sides_are_parts(whole, @inputs)
@@ -40,7 +60,7 @@ fn Schema.narrowed(self, written: [Condition], whole: Space, part: Space) -> Lis
 
   var conditions = copy written
   for at, field in @fields {
-    invariant all_fit(conditions, @fields)
+    invariant all_fit(conditions, @fields) and @is_brief(conditions, written)
     invariant every point: List<Int> {
       if part.has(point) { @meets_all(point, conditions) }
     }
@@ -70,14 +90,21 @@ fn has_one_of(conditions: [Condition], field: Str) -> Bool {
 // Names the choices that the area leaves out, if they're fewer than those that it has.
 fn Schema.shortest_condition_on(self, field: Size, area: Space) -> Condition {
   require field < @fields.size and field < area.sides.size
+  proved require area.is_part_of(@inputs)
   claim result.fits(@fields) and @says(result, field, area.sides[field].value)
   claim every point: List<Int> {
     if @inputs.has(point) { @meets(point, result) == area.sides[field].has(point[field]) }
   }
 
+  claim result.names_at_most_half(@fields)
+
   kept = area.sides[field]
   if @fields[field].domain is :choices(choices) and choices.size < 2 * kept.count() {
     left_out = @inputs.sides[field].intersection(kept.complement())
+    proof space.sides_are_parts(area, @inputs)
+    prove every span in kept.spans { kept.has(span.low) and kept.has(span.high) }
+    prove every span in left_out.spans { left_out.has(span.low) and left_out.has(span.high) }
+    proof value_set.counts_fit(kept.spans, left_out.spans, choices.size)
     return none_of(@fields[field].name, choices_at(choices, left_out))
   }
 
@@ -113,6 +140,8 @@ fn Field.allowing(self, codes: ValueSet) -> Allowed {
 }
 
 fn choices_at(choices: [Text], codes: ValueSet) -> List<Text> {
+  claim result.size == value_set.count_in(codes.spans)
+
   codes.spans.flat_map(span => copy choices[span.low..=span.high])
 }
 

@@ -142,7 +142,34 @@ pub fn ValueSet.lowest(self) -> Int? {
 
 pub fn ValueSet.is_empty(self) -> Bool { @spans.is_empty() }
 
-pub fn ValueSet.count(self) -> Int { @spans.sum(span => span.high - span.low + 1) }
+pub spec fn count_in(spans: [Span]) -> Int { spans.sum(span => span.high - span.low + 1) }
+
+pub fn ValueSet.count(self) -> Int {
+  claim result == count_in(@spans)
+
+  @spans.sum(span => span.high - span.low + 1)
+}
+
+// Two sets of numbers in 0..end that share none can't have more than that many between them.
+pub proof fn counts_fit(a: [Span], b: [Span], end: Int) {
+  require is_tidy(a) and is_tidy(b) and end >= 0
+  require every span in a {
+    0 <= span.low and span.high < end and not in_spans(b, span.low)
+  }
+
+  require every span in b {
+    0 <= span.low and span.high < end and not in_spans(a, span.low)
+  }
+
+  decreases a.size + b.size
+  claim count_in(a) + count_in(b) <= end
+
+  if a.last() is some(last) and every span in b { span.high < last.low } {
+    counts_fit(a[..a.size - 1], b, last.low)
+  } else if b.last() is some(last) {
+    counts_fit(a, b[..b.size - 1], last.low)
+  }
+}
 
 pub fn ValueSet.contains(self, value: Int) -> Bool {
   claim result == @has(value)
