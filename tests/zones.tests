@@ -55,6 +55,14 @@ test "no layout goes through a whole zone for each postcode" {
   expect cells == if is_fixed { 200_000 } else { 300_000 }
 }
 
+test "a block of 100,000 scattered postcodes is painted as one rule" {
+  all = postcodes(150_000)
+  zones = zones_in_turn(all, 3)
+  grid = tariff(all, zones, 1).grid(Layout { down: ["to"], fixed: [none_of("to", zones[2])] })
+  edited = grid.paint(block((0, 0), (99_999, 0)), 9)
+  expect edited.added == 1 and edited.removed == [0, 1]
+}
+
 test "eight zones that take turns over 200,000 postcodes can be shown, painted and cleared" {
   set_time_limit(120s)
   all = postcodes(200_000)
