@@ -298,30 +298,49 @@ pub fn joined_along(parts: [Space], field: Size) -> List<Space> {
   claim every point: List<Int> { in_any(result, point) == in_any(parts, point) }
   claim every whole in result { whole.includes_one_of(parts) }
 
-  var joined = List<Space>()
-  for part in parts {
-    if edit joined.last() is some(last) and last.joined_with(part, field) is some(both) {
-      last = both
-    } else {
-      joined.push(part)
+  var joined = List<Space>(), start = 0
+  for at, part in parts {
+    invariant 0 <= start <= at and (start == at or at < parts.size)
+    invariant every point: List<Int> { in_any(joined, point) == in_any(parts[..start], point) }
+    invariant every member in start..min(at + 1, parts.size) {
+      parts[member].lines_up_with(parts[start], field)
     }
+
+    if parts.get(at + 1) is some(next) and next.lines_up_with(parts[start], field) { continue }
+    joined.push(if at == start { part } else { union_along(parts[start..=at], field) })
+    start = at + 1
   }
 
   joined
 }
 
-fn Space.joined_with(self, other: Space, field: Size) -> Space? {
-  require @sides.size == other.sides.size
-  claim if result is some(both) {
-    every point: List<Int> { both.has(point) == (@has(point) or other.has(point)) }
-  }
+// Whether the two only differ in this field.
+fn Space.lines_up_with(self, other: Space, field: Size) -> Bool {
+  claim result
+    == (@sides.size == other.sides.size
+      and every at, side in @sides { at == field or side == other.sides[at] })
 
+  if @sides.size != other.sides.size { return false }
   for at, side in @sides {
-    if at != field and side != other.sides[at] { return none }
+    if at != field and side != other.sides[at] { return false }
   }
 
-  var sides = @sides
-  sides[field] = Frozen.of(@sides[field].union(other.sides[field].value))
+  true
+}
+
+// The run is joined all at once, since adding a part at a time would keep copying a scattered side.
+fn union_along(run: [Space], field: Size) -> Space {
+  require run.size > 0 and field < run[0].sides.size
+  proved require every part in run { part.lines_up_with(run[0], field) }
+  claim every point: List<Int> { result.has(point) == in_any(run, point) }
+
+  values = ValueSet(run.flat_map(part => copy part.sides[field].spans))
+  prove every value: Int {
+    values.has(value) == any part in run { part.sides[field].has(value) }
+  }
+
+  var sides = run[0].sides
+  sides[field] = Frozen.of(values)
   Space { sides }
 }
 

@@ -60,14 +60,6 @@ pub fn ValueSet.new(spans: [Span]) -> ValueSet {
   require spans.all(span => span.low <= span.high)
   claim every value: Int { result.has(value) == in_spans(spans, value) }
 
-  ValueSet.of_tidy(tidied(spans))
-}
-
-fn tidied(spans: [Span]) -> List<Span> {
-  proved require every span in spans { span.low <= span.high }
-  claim is_tidy(result)
-  claim every value: Int { in_spans(result, value) == in_spans(spans, value) }
-
   sorted = spans.sorted_by(span => span.low)
   var merged = List<Span>()
   for at, span in sorted {
@@ -79,7 +71,7 @@ fn tidied(spans: [Span]) -> List<Span> {
     add_span(edit merged, span)
   }
 
-  merged
+  ValueSet.of_tidy(merged)
 }
 
 fn ValueSet.of_tidy(take spans: List<Span>) -> ValueSet {
@@ -278,13 +270,6 @@ pub fn ValueSet.complement(self) -> ValueSet {
 
   gaps.push(Span { low, high: Int.max_value() })
   ValueSet.of_tidy(gaps)
-}
-
-pub fn ValueSet.union(self, other: ValueSet) -> ValueSet {
-  claim every value: Int { result.has(value) == (@has(value) or other.has(value)) }
-
-  // It gets no bits, since a block's rows are joined one at a time.
-  ValueSet { spans: tidied(@spans + other.spans), bits: none }
 }
 
 // Returns each number that's in the set when the one below it isn't, or the reverse.

@@ -20,7 +20,7 @@ test "the quick comparisons agree with the intersection" (a: [(Int, Int)], b: [(
   (first, second) = (set_of(a), set_of(b))
   expect first.overlaps(second) == not first.intersection(second).is_empty()
   expect first.is_within(second) == (first.intersection(second) == first)
-  expect first.is_within(first.union(second))
+  expect first.is_within(ValueSet(first.spans + second.spans))
 }
 
 test "scattered sets compare by their bits as they would by their spans" (seed: u64) {
@@ -37,7 +37,6 @@ test "scattered sets compare by their bits as they would by their spans" (seed: 
   expect first.bits is not none and second.bits is not none
   expect first.overlaps(second) == not first.intersection(second).is_empty()
   expect first.is_within(second) == (first.intersection(second) == first)
-  expect first.union(first) == first
 }
 
 test "numbers that are negative or far apart get no bits" {
