@@ -75,6 +75,17 @@ fn exceptions_then_table(exceptions: Size, values: Size) -> RuleList<Int> {
   )
 }
 
+// Zones that take turns over 200,000 postcodes, with tiers of weights for each.
+fn scattered_zones(zones: Size, weights: Size) -> RuleList<Int> {
+  all = List.filled_by(200_000, at => "{1_000_000 + at}")
+  rules = List.filled_by(zones * weights, at => {
+    zone = List.filled_by(all.size / zones, member => all[zones * member + at / weights])
+    Rule { name: "", when: [one_of("to", zone), at_most("kg", at % weights + 1)], outcome: at }
+  })
+
+  RuleList([choice_field("to", all), number_field("kg", 1, weights)], rules)
+}
+
 fn measure(
   title: Str,
   list: RuleList<Int>,
@@ -157,6 +168,9 @@ fn main() {
   measure("200 rules, 20 fields", tangle(200, 20, 20))
   measure("32 exceptions, table of 8", exceptions_then_table(32, 2))
   measure("30 exceptions, table of 125", exceptions_then_table(30, 5))
+  measure("8 scattered zones", scattered_zones(8, 50), Layout { down: ["kg"] })
+  measure("weight under postcode", scattered_zones(2, 5), Layout { down: ["to", "kg"] })
+  measure("postcode under weight", scattered_zones(2, 5), Layout { down: ["kg", "to"] })
   measure_undoing("surcharged table", full_table(50, 50))
   measure_undoing("surcharged tiers", tiers(50, 50))
 }
