@@ -1,8 +1,7 @@
 # Notes
 
 ## Open questions about the spec
-- Should a copy be dropped if its inputs would then go to a rule with another outcome, or to none? That would break rule 10, so it's changed where it stands. If they'd go to another rule with the same outcome, it's dropped, though its original doesn't decide them.
-- Should a surcharge on a NaN come off without a trace? Its copy stays, as an exception to rule 14. `==` can't tell whether two outcomes that hold a NaN are the same, so dropping it could break rule 10.
+None.
 
 ## Rules that must always hold
 1. A cell shows an outcome only if every input that it stands for gets that outcome. It's empty only if none gets any, and otherwise it's mixed.
@@ -18,7 +17,7 @@
 11. Adjusting and clearing leave my rules in their order, and neither makes a rule that decides nothing.
 12. Their account is true: a rule that it calls kept is just as I wrote it, and every old rule is accounted for.
 13. Adjusting only ever drops a copy whose outcome it changed, and an original with that new outcome stays in the list.
-14. Where none of my rules is named like a copy, putting one surcharge on a block and then taking exactly that off the same inputs gives me back my list, just as I wrote it.
+14. Where none of my rules is named like a copy, putting one surcharge on a block and then taking exactly that off the same inputs gives me back my list, just as I wrote it. The exception is an outcome that holds a NaN, whose copy stays, since `==` can't tell that it's the same as its original's.
 15. A saved list whose own numbers have at most 15 digits comes back equal through a tool that keeps numbers as doubles.
 16. A label shows every invisible character of a choice, and still reads back as exactly its choices.
 17. Where my rule has no "one of" on a field, a piece or a copy that narrows it names at most half of its choices.
@@ -43,5 +42,6 @@
 - A copy or a piece is as wide as it can be, so those of one rule may overlap. It narrows a field only if it would otherwise cross the block's edge.
 - In a copy or a piece, the conditions that stay come first. Those of narrowed fields follow in the fields' order. Unless one is a "none of", it's worded as a painted rule's is.
 - An adjustment tries its change once for each rule that decides some input of the block, in the list's order.
+- A copy is dropped even if its inputs then go to some other rule than its original, so long as that gives the same outcome.
 - Copies are dropped from the last to the first, so one that goes never holds back an earlier one.
 - A copy that an adjustment adds doesn't count as an original until the next adjustment.
