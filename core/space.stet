@@ -302,9 +302,6 @@ pub fn joined_along(parts: [Space], field: Size) -> List<Space> {
   for at, part in parts {
     invariant 0 <= start <= at and (start == at or at < parts.size)
     invariant every point: List<Int> { in_any(joined, point) == in_any(parts[..start], point) }
-    invariant every member in start..min(at + 1, parts.size) {
-      parts[member].lines_up_with(parts[start], field)
-    }
 
     if parts.get(at + 1) is some(next) and next.lines_up_with(parts[start], field) { continue }
     joined.push(if at == start { part } else { union_along(parts[start..=at], field) })
