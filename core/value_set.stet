@@ -26,6 +26,7 @@ pub type ValueSet {
     every value: Int { bits.has(value) == in_spans(@spans, value) }
   }
 
+// The bits follow from the spans, and a BitSet has no `==`.
 pub ValueSet is Equal {
   fn equals(self, other: ValueSet) -> Bool { @spans == other.spans }
 }
@@ -172,6 +173,7 @@ pub fn ValueSet.contains(self, value: Int) -> Bool {
 pub fn ValueSet.overlaps(self, other: ValueSet) -> Bool {
   claim result == any value: Int { @has(value) and other.has(value) }
 
+  // Most sets are one span, and searches spend most of their time here and in `is_within`.
   if @spans is [a] and other.spans is [b] {
     spec shared = max(a.low, b.low)
     prove if shared <= min(a.high, b.high) { @has(shared) and other.has(shared) }
