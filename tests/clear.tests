@@ -86,6 +86,21 @@ test "a piece lists what it keeps if its rule said \"one of\", or it keeps at mo
     == [[one_of("zone", ["world", "moon"])]]
 }
 
+test "a piece says \"none of\" only until it leaves out as many choices as it keeps" {
+  list = RuleList(
+    [choice_field("zone", ["home", "EU", "world", "moon", "Mars"])],
+    [Rule { name: "", when: [none_of("zone", ["Mars"])], outcome: 1 }],
+  )
+
+  layout = Layout { across: ["zone"], keep_apart: [one_of("zone", ["EU"])] }
+  once = list.grid(layout).clear(one_cell(0, 1))
+  expect once.list.rules.map(piece => piece.when) == [[none_of("zone", ["EU", "Mars"])]]
+
+  twice = once.list.grid(layout).clear(one_cell(0, 0))
+  expect twice.list.rules.map(piece => piece.when) == [[one_of("zone", ["world", "moon"])]]
+  expect (once.origins + twice.origins).all(origin => origin.role is :piece)
+}
+
 test "clearing refuses the blocks that painting does" {
   backward = Block { rows: Span { low: 0, high: 0 }, columns: Span { low: 1, high: 0 } }
   cells = each(block((0, 0), (2, 0)), one_cell(0, -1), one_cell(0, 3), backward)

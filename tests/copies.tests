@@ -1,7 +1,7 @@
 import rulegrid {
   Block, Condition, Layout, Revision, Rule, RuleList, at_least, at_most, block, one_cell, one_of,
 }
-import ./shipping { account, plain_rates, rates_with_staff, zone_by_kg }
+import ./shipping { account, chart_of, eu_apart, plain_rates, rates_with_staff, zone_by_kg }
 
 fn eu_column() -> Block { block((0, 1), (1, 1)) }
 
@@ -64,6 +64,19 @@ test "two surcharges can come off in the order that they went on" {
 
   neither = fuel.list.grid(layout).adjust(small, "off", price => price - 3)
   expect neither.list.rules == plain_rates().rules and neither.removed == [0, 2, 3]
+}
+
+test "a surcharge that's taken off a cell at a time can leave a copy" {
+  var list =
+    plain_rates().grid(eu_apart()).adjust(block((0, 0), (0, 2)), "peak", price => price + 10).list
+  for column in [1, 2, 0] {
+    list = list.grid(eu_apart()).adjust(one_cell(0, column), "off", price => price - 10).list
+  }
+
+  var expected = copy plain_rates().rules
+  expected.insert(1, rate("light (off)", [at_most("kg", 10), one_of("zone", ["EU"])], 12))
+  expect list.rules == expected
+  expect chart_of(list, eu_apart()) == chart_of(plain_rates(), eu_apart())
 }
 
 fn rate(name: Str, when: [Condition], outcome: Int) -> Rule<Int> { Rule { name, when, outcome } }

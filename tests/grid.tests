@@ -1,5 +1,5 @@
 import rulegrid { Cell, Layout, Rule, RuleList, at_least, at_most, between, number_field, one_of }
-import ./shipping { rates }
+import ./shipping { chart_of, plain_rates, rates }
 
 fn by_zone_and_weight() -> Layout {
   Layout { across: ["zone"], down: ["kg"], fixed: [one_of("speed", ["standard"])] }
@@ -46,9 +46,18 @@ test "a list with no fields has one cell" {
   expect list.grid(Layout {}).cell(0, 0).content == :single(1)
 }
 
+test "keeping a hidden field's choice apart does nothing, but the choice has to exist" {
+  layout = Layout { down: ["kg"], keep_apart: [one_of("zone", ["EU"])] }
+  expect chart_of(plain_rates(), layout) == "kg\n1 to 10   (mixed)\n11 to 30  (mixed)\n"
+
+  moon_apart = Layout { ..layout, keep_apart: [one_of("zone", ["moon"])] }
+  expect plain_rates().grid(moon_apart) fails :unknown_choice("zone", "moon")
+}
+
 test "a layout that makes no sense is refused" {
   expect rates().grid(Layout { down: ["lb"] }) fails :unknown_field("lb")
   expect rates().grid(Layout { across: ["kg"], down: ["kg"] }) fails :repeated_field("kg")
+  expect plain_rates().grid(Layout { down: ["kg", "kg"] }) fails :repeated_field("kg")
   expect rates().grid(Layout { fixed: [at_least("kg", 31)] }) fails :nothing_to_show
   expect rates().grid(Layout { keep_apart: [at_least("zone", 1)] }) fails :wrong_kind("zone")
 }

@@ -1,6 +1,8 @@
-// Outcomes whose `==` is odd: a NaN isn't equal to itself, and nor is a record that holds one.
+// Outcomes whose `==` is odd: floats round, a NaN isn't equal to itself, and nor is a record that
+// holds one.
 
-import rulegrid { Layout, Rule, RuleList, at_most, number_field, one_cell }
+import rulegrid { Layout, Origin, Rule, RuleList, at_most, number_field, one_cell }
+import ./shipping { eu_apart, plain_rates }
 
 data Quote { carrier: Text, price: F64 }
 
@@ -67,4 +69,13 @@ test "a copy isn't dropped just because it and its original both hold a NaN" {
   layout = Layout { down: ["kg"], keep_apart: [at_most("kg", 5)] }
   copied = by_weight(post, post).grid(layout).adjust(one_cell(0, 0), "van", _ => van).list
   expect copied.grid(layout).adjust(one_cell(0, 0), "again", _ => van).removed.is_empty()
+}
+
+test "a copy stays if its surcharge comes off with a rounding error" {
+  list = RuleList(plain_rates().fields(), [Rule { name: "light", when: [], outcome: 0.1 }])
+  peak = list.grid(eu_apart()).adjust(one_cell(0, 1), "peak", price => price + 10.0).list
+  undone = peak.grid(eu_apart()).adjust(one_cell(0, 1), "off", price => price - 10.0)
+  expect undone.list.rules.map(rule => rule.name) == ["light (peak)", "light"]
+  expect undone.list.rules.map(rule => rule.outcome) == [0.09999999999999964, 0.1]
+  expect undone.origins == [Origin { from: 0, role: :changed }, Origin { from: 1, role: :kept }]
 }

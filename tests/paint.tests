@@ -5,7 +5,7 @@ import rulegrid {
 }
 import ./model { decider, headings_over, meets, outcome_of }
 import ./worlds { Scale, World }
-import ./shipping { rates }
+import ./shipping { chart_of, eu_apart, plain_rates, rates }
 
 test "a block becomes one rule, which keeps to the fixed values" {
   grid =
@@ -47,6 +47,16 @@ test "painting a cell again and again doesn't pile up rules" {
   }
 
   expect list.rules.size == rates().rules.size + 1
+}
+
+test "painting a cell back to its old outcome replaces the first painted rule" {
+  dearer = plain_rates().grid(eu_apart()).paint(one_cell(0, 1), 20).list
+  restored = dearer.grid(eu_apart()).paint(one_cell(0, 1), 12)
+  expect restored.added == 1 and restored.removed == [0]
+
+  when = [one_of("zone", ["EU"]), between("kg", 1, 10)].list()
+  expect restored.list.rules == [Rule { name: "painted", when, outcome: 12 }] + plain_rates().rules
+  expect chart_of(restored.list, eu_apart()) == chart_of(plain_rates(), eu_apart())
 }
 
 test "a block that isn't on the grid is refused" {

@@ -1,11 +1,20 @@
-import rulegrid { Decision, Rule, RuleList, exactly, number_field }
-import ./shipping { parcel, rates }
+import rulegrid { Decision, Rule, RuleList, Value, exactly, number_field }
+import ./shipping { parcel, plain_rates, rates }
 
 test "the first rule that matches decides" {
   expect rates().decide(parcel("home", "express", 2, "yes")) == Decision { rule: 0, outcome: 0 }
   expect rates().decide(parcel("home", "express", 3, "yes")) == Decision { rule: 1, outcome: 5 }
   expect rates().decide(parcel("EU", "standard", 10, "no")) == Decision { rule: 3, outcome: 12 }
   expect rates().decide(parcel("world", "standard", 11, "no")) is none
+}
+
+test "an input's entry that isn't for a field is ignored" {
+  input = Map<Text, Value>.of_pairs([
+    ("zone", :choice("EU")),
+    ("kg", :number(11)),
+    ("color", :choice("red")),
+  ])
+  expect plain_rates().decide(input) == Decision { rule: 2, outcome: 30 }
 }
 
 test "an input that doesn't fit the fields is refused" {

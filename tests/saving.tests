@@ -1,7 +1,7 @@
 import json { Json }
 import random
 import rulegrid {
-  Field, Layout, Rule, RuleList, Span, at_least, at_most, block, number_field, one_cell,
+  Condition, Field, Layout, Rule, RuleList, Span, at_least, at_most, block, number_field, one_cell,
 }
 import ./shipping { plain_rates }
 import ./worlds { World }
@@ -79,6 +79,18 @@ test "a list that was saved with a number for its open end still loads" {
     `{"name":"heavy EU","when":[{"field":"zone","allowed":{"one_of":["EU"]}}],"outcome":30}]}`,
   ]
   expect json.decode<Tariff>(saved.join("")) == tariff_of(plain_rates())
+}
+
+data SavedCondition is Json { condition: Condition }
+
+test "a misspelled end is refused if it's loaded strictly, and is otherwise open" {
+  saved = `{"condition":{"field":"kg","allowed":{"ranges":[{"low":3,"hihg":10}]}}}`
+  expect json.decode_strict<SavedCondition>(saved) fails json.Error {
+    path: "condition.allowed.ranges[0].hihg",
+    ..,
+  }
+
+  expect json.decode<SavedCondition>(saved).condition.label() == "kg: 3 or more"
 }
 
 test "any list whose own numbers have at most 15 digits comes back, edited or not" (seed: u64) {

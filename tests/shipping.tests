@@ -44,6 +44,14 @@ pub fn zone_by_kg(take fixed: List<Condition> = []) -> Layout {
   Layout { across: ["zone"], down: ["kg"], fixed }
 }
 
+pub fn eu_apart() -> Layout {
+  Layout { ..zone_by_kg(), keep_apart: [one_of("zone", ["EU"])] }
+}
+
+pub fn chart_of(list: RuleList<Int>, layout: Layout) -> Text {
+  list.grid(layout).chart(price => "{price}")
+}
+
 pub fn plain_rates() -> RuleList<Int> {
   RuleList(
     [choice_field("zone", ["home", "EU", "world"]), number_field("kg", 1, 30)],

@@ -117,21 +117,25 @@ test "a label shows any character that a choice holds, and reads back as that ch
 fn label_of(choice: Str) -> Text { Allowed.one_of([choice]).label() }
 
 test label_of {
-  "EU"          => `EU`
-  "\u{feff}EU"  => `"\ufeffEU"`
-  "EU\u{200b}"  => `"EU\u200b"`
-  "E\u{ad}U"    => `"E\u00adU"`
-  "E\u{202e}U"  => `"E\u202eU"`
-  "EU\u{e0001}" => `"EU\udb40\udc01"`
-  "\u{200b}"    => `"\u200b"`
-  " EU"         => `" EU"`
-  "\u{a0}EU"    => `"\u00a0EU"`
-  "E\u{7f}U"    => `"E\u007fU"`
-  "E\nU"        => `"E\nU"`
-  "any but"     => `"any but"`
-  "any butter"  => `any butter`
-  "café"        => `café`
-  "café, bar"   => `"café, bar"`
+  "EU"               => `EU`
+  "\u{feff}EU"       => `"\ufeffEU"`
+  "EU\u{200b}"       => `"EU\u200b"`
+  "E\u{ad}U"         => `"E\u00adU"`
+  "E\u{202e}U"       => `"E\u202eU"`
+  "EU\u{e0001}"      => `"EU\udb40\udc01"`
+  "\u{200b}"         => `"\u200b"`
+  " EU"              => `" EU"`
+  "\u{a0}EU"         => `"\u00a0EU"`
+  "E\u{7f}U"         => `"E\u007fU"`
+  "E\nU"             => `"E\nU"`
+  "any but"          => `"any but"`
+  "any butter"       => `any butter`
+  "café"             => `café`
+  "café, bar"        => `"café, bar"`
+  "\u{395}U"         => "\u{395}U"
+  "\u{2764}\u{fe0f}" => `"❤\ufe0f"`
+  "E  U"             => `"E  U"`
+  `a\u200b`          => `a\u200b`
 }
 
 test "a label lists all of its choices" {
