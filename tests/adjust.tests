@@ -1,5 +1,7 @@
 import rulegrid { Block, Layout, Span, at_most, block, one_cell, one_of }
-import ./shipping { account, plain_rates, rates_with_dead_rules, rates_with_staff, zone_by_kg }
+import ./helpers/shipping {
+  account, plain_rates, rates_with_dead_rules, rates_with_staff, zone_by_kg,
+}
 
 test "adjusting the whole grid changes each rule where it stands, and fills no gap" {
   raised =

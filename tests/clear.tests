@@ -2,7 +2,9 @@ import rulegrid {
   Block, Condition, Layout, Rule, RuleList, Span, Value, at_least, at_most, between, block,
   choice_field, number_field, none_of, one_cell, one_of,
 }
-import ./shipping { account, plain_rates, rates_with_dead_rules, rates_with_staff, zone_by_kg }
+import ./helpers/shipping {
+  account, plain_rates, rates_with_dead_rules, rates_with_staff, zone_by_kg,
+}
 
 test "no later rule takes over a cleared cell" {
   cleared = plain_rates().grid(zone_by_kg()).clear(one_cell(0, 1))

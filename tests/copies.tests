@@ -1,7 +1,7 @@
 import rulegrid {
   Block, Condition, Layout, Revision, Rule, RuleList, at_least, at_most, block, one_cell, one_of,
 }
-import ./shipping { account, chart_of, eu_apart, plain_rates, rates_with_staff, zone_by_kg }
+import ./helpers/shipping { account, chart_of, eu_apart, plain_rates, rates_with_staff, zone_by_kg }
 
 fn eu_column() -> Block { block((0, 1), (1, 1)) }
 

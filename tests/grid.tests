@@ -1,5 +1,5 @@
 import rulegrid { Cell, Layout, Rule, RuleList, at_least, at_most, between, number_field, one_of }
-import ./shipping { chart_of, plain_rates, rates }
+import ./helpers/shipping { chart_of, plain_rates, rates }
 
 fn by_zone_and_weight() -> Layout {
   Layout { across: ["zone"], down: ["kg"], fixed: [one_of("speed", ["standard"])] }

@@ -2,8 +2,8 @@
 
 import random
 import rulegrid { Axis, Cell, Content, Grid, Layout, Rule, RuleList }
-import ./model { Input, decider, headings_over, meets, outcome_of }
-import ./worlds { Scale, World }
+import ./helpers/model { Input, decider, headings_over, meets, outcome_of }
+import ./helpers/worlds { Scale, World }
 
 test "decide agrees with a plain reading of the rules" (seed: u64) {
   var rng = random.new(seed)

@@ -2,7 +2,7 @@
 // holds one.
 
 import rulegrid { Layout, Origin, Rule, RuleList, at_most, number_field, one_cell }
-import ./shipping { eu_apart, plain_rates }
+import ./helpers/shipping { eu_apart, plain_rates }
 
 data Quote { carrier: Text, price: F64 }
 

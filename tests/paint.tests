@@ -3,9 +3,9 @@ import rulegrid {
   Axis, Block, Layout, Rule, RuleList, Span, at_least, at_most, between, block, exactly,
   number_field, one_cell, one_of,
 }
-import ./model { decider, headings_over, meets, outcome_of }
-import ./worlds { Scale, World }
-import ./shipping { chart_of, eu_apart, plain_rates, rates }
+import ./helpers/model { decider, headings_over, meets, outcome_of }
+import ./helpers/worlds { Scale, World }
+import ./helpers/shipping { chart_of, eu_apart, plain_rates, rates }
 
 test "a block becomes one rule, which keeps to the fixed values" {
   grid =

@@ -5,8 +5,8 @@ import rulegrid {
   Block, Condition, Field, Grid, Layout, Revision, Role, Rule, RuleList, block, none_of, one_cell,
   one_of,
 }
-import ./model { Input, decider, headings_over, meets, outcome_of, with_value }
-import ./worlds { Scale, World }
+import ./helpers/model { Input, decider, headings_over, meets, outcome_of, with_value }
+import ./helpers/worlds { Scale, World }
 
 // A block of a grid, with the inputs on each side of its edge and the rules that would paint it.
 data Selection {

@@ -1,5 +1,5 @@
 import rulegrid { Decision, Rule, RuleList, Value, exactly, number_field }
-import ./shipping { parcel, plain_rates, rates }
+import ./helpers/shipping { parcel, plain_rates, rates }
 
 test "the first rule that matches decides" {
   expect rates().decide(parcel("home", "express", 2, "yes")) == Decision { rule: 0, outcome: 0 }

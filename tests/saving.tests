@@ -3,8 +3,8 @@ import random
 import rulegrid {
   Condition, Field, Layout, Rule, RuleList, Span, at_least, at_most, block, number_field, one_cell,
 }
-import ./shipping { plain_rates }
-import ./worlds { World }
+import ./helpers/shipping { plain_rates }
+import ./helpers/worlds { World }
 
 type Usd = Decimal(2)
 type Rate = refused | price(Usd)

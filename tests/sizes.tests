@@ -4,7 +4,7 @@ import rulegrid {
   Condition, Layout, Role, Rule, RuleList, Value, at_least, at_most, between, block, choice_field,
   exactly, none_of, number_field, one_cell, one_of,
 }
-import ./shipping { postcodes }
+import ./helpers/shipping { postcodes }
 
 test "two thousand \"up to\" weights can be shown and painted" {
   rules = List.filled_by(2000, at => Rule { name: "", when: [at_most("kg", at + 1)], outcome: at })

@@ -6,7 +6,7 @@ import unicode
 import rulegrid {
   Allowed, Layout, Problem, Rule, RuleList, Span, at_least, between, choice_field, one_of,
 }
-import ./shipping { rates }
+import ./helpers/shipping { rates }
 
 fn read_number(text: Str) -> Int { text.to_int() else panic("not a number") }
 

@@ -6,7 +6,7 @@ import rulegrid {
   Cell, Edit, Grid, Layout, Origin, Revision, Role, Rule, RuleList, Span, at_most, block,
   choice_field, exactly, none_of, number_field, one_cell, one_of,
 }
-import ./shipping { postcodes }
+import ./helpers/shipping { postcodes }
 
 // Zone z has the postcodes whose positions leave z when they're divided by the number of zones.
 fn zones_in_turn(all: [Text], count: Size) -> List<List<Text>> {
