@@ -1,53 +1,16 @@
-// Checks random edits against what should become of each rule, which is worked out input by input.
+// Checks random adjustments and clearings against what should become of each rule, which is worked
+// out input by input.
 
 import random { Rng }
-import rulegrid {
-  Block, Condition, Field, Grid, Layout, Revision, Role, Rule, RuleList, block, none_of, one_cell,
-  one_of,
-}
-import ./helpers/model { Input, decider, headings_over, meets, outcome_of, with_value }
+import rulegrid { Field, Layout, Revision, Role, Rule, RuleList, none_of, one_cell, one_of }
+import ./helpers/model { Input, decider, meets, outcome_of, with_value }
+import ./helpers/selections { Selection, random_block, random_selection, select, usable_layout }
 import ./helpers/worlds { Scale, World }
 
-// A block of a grid, with the inputs on each side of its edge and the rules that would paint it.
-data Selection {
-  grid: Grid<Int>,
-  cells: Block,
-  inside: List<Input>,
-  outside: List<Input>,
-  painted: List<Rule<Int>>,
-}
-
-// Returns none if no input meets the fixed conditions.
-fn usable_layout(world: World, edit rng: Rng) -> Layout? {
-  layout = world.random_layout(edit rng)
-  if world.inputs.any(input => meets(input, layout.fixed)) { layout } else { none }
-}
-
-fn random_block(grid: Grid<Int>, edit rng: Rng) -> Block {
-  (height, width) = (grid.rows.size(), grid.columns.size())
-  block((rng.below(height), rng.below(width)), (rng.below(height), rng.below(width)))
-}
-
-fn random_selection(world: World, list: RuleList<Int>, edit rng: Rng) -> Selection? {
-  layout = try usable_layout(world, edit rng)
-  select(world, list, layout, random_block(list.grid(layout), edit rng))
-}
-
-fn select(world: World, list: RuleList<Int>, layout: Layout, cells: Block) -> Selection {
-  grid = list.grid(layout)
-  rows = List.filled_by(grid.rows.size(), row => headings_over(grid.rows, row))
-  columns = List.filled_by(grid.columns.size(), column => headings_over(grid.columns, column))
-
-  var inside = List<Input>(), outside = List<Input>()
-  for input in world.inputs {
-    is_inside = meets(input, layout.fixed)
-      and rows[cells.rows.low..=cells.rows.high].any(row => meets(input, row))
-      and columns[cells.columns.low..=cells.columns.high].any(column => meets(input, column))
-    if is_inside { inside.push(input) } else { outside.push(input) }
-  }
-
-  edited = grid.paint(cells, -1)
-  Selection { grid, cells, inside, outside, painted: edited.list.rules[..edited.added] }
+// The rules that it takes to paint the block.
+fn painted_rules(selection: Selection) -> List<Rule<Int>> {
+  edited = selection.grid.paint(selection.cells, -1)
+  edited.list.rules[..edited.added]
 }
 
 fn deciders(rules: [Rule<Int>], inputs: [Input]) -> Set<Int> {
@@ -102,7 +65,8 @@ fn check_choices(rule: Rule<Int>, original: Rule<Int>, fields: [Field]) {
 }
 
 fn check_clearing(selection: Selection) -> RuleList<Int> {
-  Selection { grid, cells, inside, outside, painted } = selection
+  Selection { grid, cells, inside, outside } = selection
+  painted = painted_rules(selection)
   cleared = grid.clear(cells)
   (before, after) = (grid.list.rules, cleared.list.rules)
   expect inside.all(input => outcome_of(after, input) is none)
@@ -156,7 +120,8 @@ fn should_drop(selection: Selection, adjusted: Revision<Int>, from: Int, outcome
 }
 
 fn check_adjusting(selection: Selection, change: fn(Int) -> Int) -> RuleList<Int> {
-  Selection { grid, cells, inside, outside, painted } = selection
+  Selection { grid, cells, inside, outside } = selection
+  painted = painted_rules(selection)
   var tried = List<Int>()
   adjusted = grid.adjust(cells, "rise", outcome => {
     tried.push(outcome)

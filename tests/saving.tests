@@ -1,8 +1,9 @@
 import json { Json }
 import random
 import rulegrid {
-  Condition, Field, Layout, Rule, RuleList, Span, at_least, at_most, block, number_field, one_cell,
+  Condition, Field, Layout, Rule, RuleList, Span, at_least, at_most, number_field, one_cell,
 }
+import ./helpers/selections { random_block }
 import ./helpers/shipping { plain_rates }
 import ./helpers/worlds { World }
 
@@ -101,8 +102,7 @@ test "any list whose own numbers have at most 15 digits comes back, edited or no
 
   for _ in 0..4 {
     grid = list.grid(world.random_layout(edit rng))
-    (height, width) = (grid.rows.size(), grid.columns.size())
-    cells = block((rng.below(height), rng.below(width)), (rng.below(height), rng.below(width)))
+    cells = random_block(grid, edit rng)
     list = match rng.below(3) {
       0 => grid.paint(cells, 9).list
       1 => grid.adjust(cells, "rise", outcome => outcome + 1).list
