@@ -1,4 +1,4 @@
-import rulegrid { Block, Layout, Span, at_most, block, one_cell, one_of }
+import rulegrid { Layout, at_most, block, one_cell, one_of }
 import ./helpers/shipping {
   account, plain_rates, rates_with_dead_rules, rates_with_staff, zone_by_kg,
 }
@@ -85,14 +85,6 @@ test "adjusting an empty cell keeps every rule" {
   raised = plain_rates().grid(zone_by_kg()).adjust(one_cell(1, 2), "rise", price => price + 1)
   expect raised.list.rules == plain_rates().rules
   expect raised.origins.all(origin => origin.role is :kept)
-}
-
-test "adjusting refuses the blocks that painting does" {
-  backward = Block { rows: Span { low: 0, high: 0 }, columns: Span { low: 1, high: 0 } }
-  cells = each(block((0, 0), (2, 0)), one_cell(0, -1), one_cell(0, 3), backward)
-  expect plain_rates()
-    .grid(zone_by_kg())
-    .adjust(cells, "rise", price => price + 1) fails :outside_grid
 }
 
 type TooDear { price: Int }

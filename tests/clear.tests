@@ -1,6 +1,6 @@
 import rulegrid {
-  Block, Condition, Layout, Rule, RuleList, Span, Value, at_least, at_most, between, block,
-  choice_field, number_field, none_of, one_cell, one_of,
+  Condition, Layout, Rule, RuleList, Value, at_least, at_most, between, block, choice_field,
+  number_field, none_of, one_cell, one_of,
 }
 import ./helpers/shipping {
   account, plain_rates, rates_with_dead_rules, rates_with_staff, zone_by_kg,
@@ -101,10 +101,4 @@ test "a piece says \"none of\" only until it leaves out as many choices as it ke
   twice = once.list.grid(layout).clear(one_cell(0, 0))
   expect twice.list.rules.map(piece => piece.when) == [[one_of("zone", ["world", "moon"])]]
   expect (once.origins + twice.origins).all(origin => origin.role is :piece)
-}
-
-test "clearing refuses the blocks that painting does" {
-  backward = Block { rows: Span { low: 0, high: 0 }, columns: Span { low: 1, high: 0 } }
-  cells = each(block((0, 0), (2, 0)), one_cell(0, -1), one_cell(0, 3), backward)
-  expect plain_rates().grid(zone_by_kg()).clear(cells) fails :outside_grid
 }

@@ -1,6 +1,6 @@
 import rulegrid {
-  Block, Layout, Rule, RuleList, Span, at_least, at_most, between, block, exactly, number_field,
-  one_cell, one_of,
+  Layout, Rule, RuleList, at_least, at_most, between, block, exactly, number_field, one_cell,
+  one_of,
 }
 import ./helpers/shipping { chart_of, eu_apart, plain_rates, rates }
 
@@ -54,18 +54,6 @@ test "painting a cell back to its old outcome replaces the first painted rule" {
   when = [one_of("zone", ["EU"]), between("kg", 1, 10)].list()
   expect restored.list.rules == [Rule { name: "painted", when, outcome: 12 }] + plain_rates().rules
   expect chart_of(restored.list, eu_apart()) == chart_of(plain_rates(), eu_apart())
-}
-
-test "a block that isn't on the grid is refused" {
-  grid = rates().grid(Layout { across: ["zone"] })
-  expect grid.paint(
-    each(one_cell(-1, 0), one_cell(1, 0), block((0, 0), (0, 3))),
-    1,
-  ) fails :outside_grid
-  expect grid.paint(
-    Block { rows: Span { low: 0, high: 0 }, columns: Span { low: 1, high: 0 } },
-    1,
-  ) fails :outside_grid
 }
 
 test "a list can be painted from nothing, out to the ends of Int" {

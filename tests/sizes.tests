@@ -54,10 +54,10 @@ test "tiers stay quick, however they're worded and whichever fields are shown" {
   expect grid.paint(all, -1).removed.size == rules.size
 }
 
-test "half of a table with a rule for each cell can be adjusted and cleared" {
-  is_tiered = each(false, true)
+// A rule for each of 50 by 50 cells, row by row, whose outcome is its position.
+fn full_table(is_tiered: Bool) -> RuleList<Int> {
   rules = List.filled_by(2500, at => Rule {
-    name: "",
+    name: "cell {at}",
     when: if is_tiered {
       [at_most("a", at / 50), at_most("b", at % 50)]
     } else {
@@ -66,8 +66,13 @@ test "half of a table with a rule for each cell can be adjusted and cleared" {
     outcome: at,
   })
 
-  grid = RuleList([number_field("a", 0, 49), number_field("b", 0, 49)], rules)
-    .grid(Layout { down: ["a"], across: ["b"] })
+  RuleList([number_field("a", 0, 49), number_field("b", 0, 49)], rules)
+}
+
+test "half of a table with a rule for each cell can be adjusted and cleared" {
+  list = full_table(is_tiered: each(false, true))
+  rules = list.rules
+  grid = list.grid(Layout { down: ["a"], across: ["b"] })
   half = block((0, 10), (49, 34))
   is_in_half = List.filled_by(2500, at => 10 <= at % 50 <= 34)
 
@@ -84,22 +89,14 @@ test "half of a table with a rule for each cell can be adjusted and cleared" {
 }
 
 test "a surcharge comes off a table that has a rule and a copy for each cell" {
-  is_tiered = each(false, true)
+  by_row = full_table(is_tiered: each(false, true))
 
   // They go from the cheapest to the dearest, which is a harder order than row by row.
-  rules = List
-    .filled_by(2500, at => Rule {
-      name: "cell {at}",
-      when: if is_tiered {
-        [at_most("a", at / 50), at_most("b", at % 50)]
-      } else {
-        [exactly("a", at / 50), exactly("b", at % 50)]
-      },
-      outcome: at / 50 + at % 50,
-    })
+  rules = by_row.rules
+    .map(rule => Rule { ..rule, outcome: rule.outcome / 50 + rule.outcome % 50 })
     .sorted_by(rule => rule.outcome)
 
-  list = RuleList([number_field("a", 0, 49), number_field("b", 0, 49), number_field("c")], rules)
+  list = RuleList(by_row.fields() + [number_field("c")], rules)
   layout = Layout { down: ["a"], across: ["b"], fixed: [exactly("c", 0)] }
   all = block((0, 0), (49, 49))
   peak = list.grid(layout).adjust(all, "peak", price => price + 1).list
