@@ -31,12 +31,3 @@ test "an axis with no fields has one line and no headings" {
   axis = tickets().axis_of(tickets().schema.inputs, [], [])
   expect axis.size() == 1 and axis.levels.is_empty()
 }
-
-test "conditions read as English" {
-  expect between("age", -5, -1).label() == "age: -5 to -1"
-  expect exactly("age", 7).label() == "age: 7"
-  expect at_least("age", Int.min_value()).label() == "age: any"
-  expect none_of("day", ["Sat", "Sun"]).label() == "day: any but Sat, Sun"
-  expect none_of("day", []).label() == "day: any"
-  expect one_of("day", []).label() == "day: nothing"
-}

@@ -12,7 +12,7 @@ stet new user tool empty
 cd user
 stet add "$package" local/rulegrid
 rm -f src/main.tests
-for file in demo/main.stet test/importer/promises.stet; do
+for file in demo/main.stet slow/importer/promises.stet; do
   sed 's|^import rulegrid|import local/rulegrid|' "$package/$file" > "src/$(basename "$file")"
 done
 

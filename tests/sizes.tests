@@ -1,10 +1,8 @@
-// Large lists. Work that grows too fast runs into the limit on a test's steps.
+// Lists of many rules or fields. Work that grows too fast runs into the limit on a test's steps.
 
 import rulegrid {
-  Condition, Layout, Role, Rule, RuleList, Value, at_least, at_most, between, block, choice_field,
-  exactly, none_of, number_field, one_cell, one_of,
+  Condition, Layout, Rule, RuleList, at_least, at_most, between, block, exactly, number_field,
 }
-import ./helpers/shipping { postcodes }
 
 test "two thousand \"up to\" weights can be shown and painted" {
   rules = List.filled_by(2000, at => Rule { name: "", when: [at_most("kg", at + 1)], outcome: at })
@@ -122,63 +120,4 @@ test "a block that cuts through thirty nested headings makes a few rules for eac
   raised = grid.adjust(cells, "rise", price => price + 1)
   expect raised.origins.count(origin => origin.role is :copy) == 29
   expect grid.clear(cells).origins.map(origin => origin.from) == [0, 30, 30]
-}
-
-test "zones that list 200,000 postcodes can be loaded and painted" {
-  all = postcodes(200_000)
-  rules = List.filled_by(8, zone => Rule {
-    name: "",
-    when: [one_of("to", all[25_000 * zone..25_000 * (zone + 1)])],
-    outcome: zone,
-  })
-
-  grid = RuleList([choice_field("to", all)], rules).grid(Layout { down: ["to"] })
-  expect grid.paint(one_cell(7, 0), -1).removed == [7]
-}
-
-test "no call goes through all of a field's choices for each one of them" {
-  // The zones take turns, so each postcode has a heading of its own.
-  all = postcodes(200_000)
-  rules = List.filled_by(2, zone => Rule {
-    name: "",
-    when: [none_of("to", List.filled_by(all.size / 2, at => all[2 * at + 1 - zone]))],
-    outcome: zone,
-  })
-
-  list = RuleList([choice_field("to", all)], rules)
-  grid = list.grid(Layout { down: ["to"] })
-  for row, postcode in all {
-    expect grid.rows.levels[0][row].label == postcode
-    expect grid.conditions(row, 0) == [one_of("to", [postcode])]
-    expect grid.cell(row, 0).content == :single(row % 2)
-    expect list.decide(Map<Text, Value>.of_pairs([("to", :choice(postcode))]))?.outcome == row % 2
-  }
-
-  rest = block((1, 0), (all.size - 1, 0))
-  expect grid.paint(rest, -1).removed == [1]
-  expect grid.clear(rest).removed == [1]
-  expect grid.adjust(rest, "rise", zone => zone + 2).list.rules.map(rule => rule.outcome)
-    == [2, 0, 3]
-}
-
-test "an edit that sets one postcode apart names only that one in each rule" {
-  all = postcodes(200_000)
-  rules =
-    List.filled_by(400, at => Rule { name: "", when: [at_most("kg", at + 1)], outcome: at + 1 })
-  (first, others) = (one_of("to", [all[0]]), none_of("to", [all[0]]))
-  grid = RuleList([choice_field("to", all), number_field("kg", 1, 400)], rules)
-    .grid(Layout { down: ["to"], keep_apart: [first] })
-  expect grid.rows.size() == 2
-
-  for (revision, role, narrowed) in [
-    (grid.clear(one_cell(0, 0)), Role.piece, others),
-    (grid.adjust(one_cell(1, 0), "rise", price => price + 1), Role.copy, others),
-    (grid.adjust(one_cell(0, 0), "rise", price => price + 1), Role.copy, first),
-  ] {
-    expect revision.origins.count(origin => origin.role == role) == 400
-    for at, origin in revision.origins {
-      if origin.role != role { continue }
-      expect revision.list.rules[at].when == rules[origin.from].when + [narrowed]
-    }
-  }
 }

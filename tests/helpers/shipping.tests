@@ -82,8 +82,6 @@ pub fn rates_with_dead_rules() -> RuleList<Int> {
   )
 }
 
-pub fn postcodes(count: Size) -> List<Text> { List.filled_by(count, at => "{1_000_000 + at}") }
-
 // A line for each rule of the new list.
 pub fn account(revision: Revision<Int>) -> List<Text> {
   List.filled_by(revision.list.rules.size, at => {

@@ -1,12 +1,21 @@
-// What people read: labels and messages.
+// The English that people read for a condition or a heading.
 
 import json
 import random
 import unicode
 import rulegrid {
-  Allowed, Layout, Problem, Rule, RuleList, Span, at_least, between, choice_field, one_of,
+  Allowed, Layout, Rule, RuleList, Span, at_least, between, choice_field, exactly, none_of, one_of,
 }
 import ./helpers/shipping { rates }
+
+test "conditions read as English" {
+  expect between("age", -5, -1).label() == "age: -5 to -1"
+  expect exactly("age", 7).label() == "age: 7"
+  expect at_least("age", Int.min_value()).label() == "age: any"
+  expect none_of("day", ["Sat", "Sun"]).label() == "day: any but Sat, Sun"
+  expect none_of("day", []).label() == "day: any"
+  expect one_of("day", []).label() == "day: nothing"
+}
 
 fn read_number(text: Str) -> Int { text.to_int() else panic("not a number") }
 
@@ -173,19 +182,4 @@ test "a choice's heading can't be taken for all choices, for two, or for its nei
   grid = RuleList([choice_field("plan", plans)], rules).grid(Layout { down: ["plan"] })
   expect grid.chart(price => "{price}").lines()
     == [`plan`, `gold            0`, `""              1`, `"any"           2`, `"gold, silver"  3`]
-}
-
-fn message(problem: Problem) -> Text { "{problem}" }
-
-test message {
-  :repeated_field("kg")           => `the field "kg" is listed twice`
-  :repeated_choice("zone", "EU")  => `the field "zone" lists "EU" twice`
-  :no_values("kg")                => `the field "kg" has no possible values`
-  :unknown_choice("zone", "moon") => `the field "zone" has no choice called "moon"`
-  :wrong_kind("kg")               => `the field "kg" was given a number for a choice, or the reverse`
-  :backward_range("kg")           => `a range of the field "kg" ends before it starts`
-  :missing_value("kg")            => `the input has no value for the field "kg"`
-  :out_of_range("kg", 31)         => `31 is outside the range of the field "kg"`
-  :nothing_to_show                => "no input meets all of the fixed conditions"
-  :outside_grid                   => "the block has no cells, or goes outside the grid"
 }

@@ -1,12 +1,13 @@
-// Tariffs whose zones are scattered over many postcodes. Work that grows too fast runs into a
+// Fields of very many choices, in zones that may be scattered. Work that grows too fast runs into a
 // test's limits.
 
 import random
 import rulegrid {
-  Cell, Edit, Grid, Layout, Origin, Revision, Role, Rule, RuleList, Span, at_most, block,
+  Cell, Edit, Grid, Layout, Origin, Revision, Role, Rule, RuleList, Span, Value, at_most, block,
   choice_field, exactly, none_of, number_field, one_cell, one_of,
 }
-import ./helpers/shipping { postcodes }
+
+fn postcodes(count: Size) -> List<Text> { List.filled_by(count, at => "{1_000_000 + at}") }
 
 // Zone z has the postcodes whose positions leave z when they're divided by the number of zones.
 fn zones_in_turn(all: [Text], count: Size) -> List<List<Text>> {
@@ -25,6 +26,65 @@ fn tariff(all: [Text], zones: [List<Text>], weights: Size) -> RuleList<Int> {
   })
 
   RuleList([choice_field("to", all), number_field("kg", 1, weights)], rules)
+}
+
+test "zones that list 200,000 postcodes can be loaded and painted" {
+  all = postcodes(200_000)
+  rules = List.filled_by(8, zone => Rule {
+    name: "",
+    when: [one_of("to", all[25_000 * zone..25_000 * (zone + 1)])],
+    outcome: zone,
+  })
+
+  grid = RuleList([choice_field("to", all)], rules).grid(Layout { down: ["to"] })
+  expect grid.paint(one_cell(7, 0), -1).removed == [7]
+}
+
+test "no call goes through all of a field's choices for each one of them" {
+  // The zones take turns, so each postcode has a heading of its own.
+  all = postcodes(200_000)
+  rules = List.filled_by(2, zone => Rule {
+    name: "",
+    when: [none_of("to", List.filled_by(all.size / 2, at => all[2 * at + 1 - zone]))],
+    outcome: zone,
+  })
+
+  list = RuleList([choice_field("to", all)], rules)
+  grid = list.grid(Layout { down: ["to"] })
+  for row, postcode in all {
+    expect grid.rows.levels[0][row].label == postcode
+    expect grid.conditions(row, 0) == [one_of("to", [postcode])]
+    expect grid.cell(row, 0).content == :single(row % 2)
+    expect list.decide(Map<Text, Value>.of_pairs([("to", :choice(postcode))]))?.outcome == row % 2
+  }
+
+  rest = block((1, 0), (all.size - 1, 0))
+  expect grid.paint(rest, -1).removed == [1]
+  expect grid.clear(rest).removed == [1]
+  expect grid.adjust(rest, "rise", zone => zone + 2).list.rules.map(rule => rule.outcome)
+    == [2, 0, 3]
+}
+
+test "an edit that sets one postcode apart names only that one in each rule" {
+  all = postcodes(200_000)
+  rules =
+    List.filled_by(400, at => Rule { name: "", when: [at_most("kg", at + 1)], outcome: at + 1 })
+  (first, others) = (one_of("to", [all[0]]), none_of("to", [all[0]]))
+  grid = RuleList([choice_field("to", all), number_field("kg", 1, 400)], rules)
+    .grid(Layout { down: ["to"], keep_apart: [first] })
+  expect grid.rows.size() == 2
+
+  for (revision, role, narrowed) in [
+    (grid.clear(one_cell(0, 0)), Role.piece, others),
+    (grid.adjust(one_cell(1, 0), "rise", price => price + 1), Role.copy, others),
+    (grid.adjust(one_cell(0, 0), "rise", price => price + 1), Role.copy, first),
+  ] {
+    expect revision.origins.count(origin => origin.role == role) == 400
+    for at, origin in revision.origins {
+      if origin.role != role { continue }
+      expect revision.list.rules[at].when == rules[origin.from].when + [narrowed]
+    }
+  }
 }
 
 test "weights can be nested under each of 200,000 postcodes" {
