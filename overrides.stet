@@ -95,13 +95,6 @@ fn RuleList.patches_for(self, areas: [Space], outcome: Outcome, name: Str) -> Ru
   @with_rules(areas.map(area => Rule { name, when: @schema.conditions_of(area), outcome }))
 }
 
-fn RuleList.with_rules(self, take rules: List<Rule<Outcome>>) -> RuleList<Outcome> {
-  proved require every rule in rules { all_fit(rule.when, @schema.fields) }
-  claim identical(result.schema, @schema) and identical(result.rules, old rules)
-
-  RuleList.of_schema(@schema, rules) catch _ { panic("an edit's rules always fit the fields") }
-}
-
 // Whether a rule decides something now, and would decide nothing with these regions in front of it.
 fn RuleList.dies_behind(self, rule: Int, patches: [Frozen<Region>]) -> Bool {
   claim result

@@ -71,6 +71,14 @@ fn RuleList.of_schema(take schema: Schema, take rules: List<Rule<Outcome>>) -> R
   RuleList { rules, schema, regions }
 }
 
+// Returns a list with the same fields, and the rules that an edit has made.
+fn RuleList.with_rules(self, take rules: List<Rule<Outcome>>) -> RuleList<Outcome> {
+  proved require every rule in rules { all_fit(rule.when, @schema.fields) }
+  claim identical(result.schema, @schema) and identical(result.rules, old rules)
+
+  RuleList.of_schema(@schema, rules) catch _ { panic("an edit's rules always fit the fields") }
+}
+
 pub fn RuleList.fields(self) -> [Field] { @schema.fields }
 
 // `rule` is a position in the list.
