@@ -4,7 +4,7 @@
 pub module
 
 part adjust, agreement, axes, blocks, cells, chart, clear, copies, cuts, fields, grid, headings
-part overrides, paint, problems, revisions, rules, wording
+part paint, problems, revisions, rules, wording
 part proofs/agreement, proofs/copies, proofs/layouts, proofs/revisions
 
 import json

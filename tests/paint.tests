@@ -1,5 +1,5 @@
 import rulegrid {
-  Layout, Rule, RuleList, at_least, at_most, between, block, exactly, number_field, one_cell,
+  Edit, Layout, Rule, RuleList, at_least, at_most, between, block, exactly, number_field, one_cell,
   one_of,
 }
 import ./helpers/shipping { chart_of, eu_apart, plain_rates, rates }
@@ -67,4 +67,35 @@ test "a list can be painted from nothing, out to the ends of Int" {
   ] {
     expect grid.paint(one_cell(row, 0), "yes").list.rules[0].when == [expected]
   }
+}
+
+// Gives 1 to 5 the outcome 0. Each rule is a name, and its lowest and highest values.
+fn paint_low_half(rules: [(Str, Int, Int)]) -> Edit<Int> {
+  list = RuleList([number_field("n", 1, 10)], rules.map(((name, low, high)) => Rule {
+    name,
+    when: [between("n", low, high)],
+    outcome: 1,
+  }))
+
+  list.grid(Layout { fixed: [at_most("n", 5)] }).paint(one_cell(0, 0), 0, "new")
+}
+
+test "the new rule goes first, and one that it only partly hides stays" {
+  edited = paint_low_half([("wide", 4, 6)])
+  expect edited.added == 1 and edited.removed.is_empty()
+  expect edited.list.rules == [
+    Rule { name: "new", when: [between("n", 1, 5)], outcome: 0 },
+    Rule { name: "wide", when: [between("n", 4, 6)], outcome: 1 },
+  ]
+}
+
+test "a rule dies when the new rule and the earlier ones hide it together" {
+  edited = paint_low_half([("inside", 2, 3), ("high", 6, 10), ("fallback", 1, 10)])
+  expect edited.removed == [0, 2]
+  expect edited.list.rules.map(rule => rule.name) == ["new", "high"]
+}
+
+test "a rule that was dead already stays" {
+  edited = paint_low_half([("inside", 2, 3), ("hidden", 2, 2), ("out of range", 11, 12)])
+  expect edited.list.rules.map(rule => rule.name) == ["new", "hidden", "out of range"]
 }
