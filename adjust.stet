@@ -109,7 +109,7 @@ pub fn Grid.adjust<Outcome: Owned + Copy + Equal, E>(
   }
 
   claim if succeeds {
-    every at in 0..result.origins.size { not result.has_spent_copy_at(at) }
+    every at in 0..result.origins.size { not result.has_droppable_copy_at(at) }
   }
 
   areas = @areas_of(cells)
@@ -124,10 +124,10 @@ pub fn Grid.adjust<Outcome: Owned + Copy + Equal, E>(
       if outcome is some(changed) { identical(changed, change(@list.rules[done].outcome)) }
     }
 
-    outcomes.push(if @list.is_source_in_any(at, areas) { change(rule.outcome) } else { none })
+    outcomes.push(if @list.compute_decides_in_any(at, areas) { change(rule.outcome) } else { none })
   }
 
-  @list.without_spent_copies(@list.adjusted(areas, name, outcomes))
+  @list.with_copies_dropped(@list.adjusted(areas, name, outcomes))
 }
 
 // Takes a new outcome for each rule that decides something in the areas, and none for each other.
@@ -214,7 +214,7 @@ fn RuleList.adjusted_rule(
   rule = @rules[at]
   kept = Successor { rule, role: :kept }
   if outcome == rule.outcome { return [kept] }
-  if not @is_source_in_any(at, split.outside) {
+  if not @compute_decides_in_any(at, split.outside) {
     changed: List<Successor<Outcome>> = [
       Successor { rule: Rule { ..rule, outcome }, role: :changed },
     ]
@@ -241,9 +241,9 @@ fn RuleList.adjusted_rule(
   successors
 }
 
-fn RuleList.is_source_in_any(self, rule: Int, areas: [Space]) -> Bool {
+fn RuleList.compute_decides_in_any(self, rule: Int, areas: [Space]) -> Bool {
   proved require every area in areas { area.is_part_of(@schema.inputs) }
   claim result == @decides_in_any(rule, areas)
 
-  areas.any(area => @is_source(rule, area))
+  areas.any(area => @compute_decides_within(rule, area))
 }

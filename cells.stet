@@ -75,13 +75,13 @@ fn RuleList.sources_in(self, area: Space) -> List<Int> {
 
   var sources = List<Int>()
   for at in 0..@rules.size {
-    if @is_source(at, area) { sources.push(at) }
+    if @compute_decides_within(at, area) { sources.push(at) }
   }
 
   sources
 }
 
-fn RuleList.is_source(self, rule: Int, area: Space) -> Bool {
+fn RuleList.compute_decides_within(self, rule: Int, area: Space) -> Bool {
   proved require area.is_part_of(@schema.inputs)
   claim result == @decides_within(rule, area)
 

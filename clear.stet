@@ -73,12 +73,12 @@ fn RuleList.cleared_rule(self, at: Int, areas: [Space]) -> List<Successor<Outcom
   }
 
   rule = @rules[at]
-  if not @reaches(at, areas) { return [Successor { rule, role: :kept }] }
+  if not @compute_matches_in_any(at, areas) { return [Successor { rule, role: :kept }] }
 
   @narrowings(at, areas).map(when => Successor { rule: Rule { ..rule, when }, role: :piece })
 }
 
-fn RuleList.reaches(self, rule: Int, areas: [Space]) -> Bool {
+fn RuleList.compute_matches_in_any(self, rule: Int, areas: [Space]) -> Bool {
   require 0 <= rule < @rules.size
   proved require every area in areas { area.is_part_of(@schema.inputs) }
   claim result == @matches_in_any(rule, areas)

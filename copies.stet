@@ -30,7 +30,7 @@ spec fn RuleList.can_spare(self, rule: Int) -> Bool {
   }
 }
 
-spec fn Revision.has_spent_copy_at(self, at: Int) -> Bool {
+spec fn Revision.has_droppable_copy_at(self, at: Int) -> Bool {
   @origins.get(at) is some(origin)
     and origin.role is :changed
     and @list.rules.get(at) is some(rule)
@@ -38,8 +38,8 @@ spec fn Revision.has_spent_copy_at(self, at: Int) -> Bool {
     and @list.can_spare(at)
 }
 
-// It has only lost changed copies, whose originals it keeps.
-spec fn Revision.is_weeded_to(self, after: Revision<Outcome>) -> Bool {
+// Only changed copies have been dropped, and their originals are still there.
+spec fn Revision.only_drops_copies_in(self, after: Revision<Outcome>) -> Bool {
   @origins.size == @list.rules.size
     and after.origins.size == after.list.rules.size
     and (every now, origin in after.origins {
@@ -71,24 +71,24 @@ spec fn Revision.has_outcomes_of(self, after: RuleList<Outcome>) -> Bool {
 }
 
 // Takes an adjustment of this list.
-fn RuleList.without_spent_copies(self, take revision: Revision<Outcome>) -> Revision<Outcome> {
+fn RuleList.with_copies_dropped(self, take revision: Revision<Outcome>) -> Revision<Outcome> {
   proved require @is_accounted_for_in(revision) and revision.makes_no_dead_rule()
   proved require revision.removed.size == 0
   claim @is_accounted_for_in(result) and result.makes_no_dead_rule()
-  claim (old revision).is_weeded_to(result) and (old revision).has_outcomes_of(result.list)
-  claim every at in 0..result.origins.size { not result.has_spent_copy_at(at) }
+  claim (old revision).only_drops_copies_in(result) and (old revision).has_outcomes_of(result.list)
+  claim every at in 0..result.origins.size { not result.has_droppable_copy_at(at) }
 
   // It starts from the end, since a copy's inputs may have to fall past later ones that go too.
   for at in reverse 0..revision.origins.size {
-    invariant @is_weeded_from(at, old revision, revision)
+    invariant @has_dropped_copies_from(at, old revision, revision)
 
     if revision.origins[at].role is :changed
         and revision.has_equal_original(at)
-        and revision.list.is_redundant(at) {
+        and revision.list.compute_can_spare(at) {
       spec before = revision
       revision.list.remove(at)
       revision.removed.insert(0, revision.origins.remove(at).from)
-      proof dropping_weeds(self, at, old revision, before, revision)
+      proof dropping_makes_progress(self, at, old revision, before, revision)
     }
   }
 
@@ -104,7 +104,7 @@ fn Revision.has_equal_original(self, at: Int) -> Bool {
   rule = @list.rules[at]
   for later in at + 1..@origins.size {
     original = @list.rules[later]
-    if is_copy_name(rule.name, original.name)
+    if compute_names_a_copy(rule.name, original.name)
         and @origins[later].role is not :copy
         and original.outcome == rule.outcome {
       return true
@@ -114,13 +114,13 @@ fn Revision.has_equal_original(self, at: Int) -> Bool {
   false
 }
 
-fn is_copy_name(name: Str, original: Str) -> Bool {
+fn compute_names_a_copy(name: Str, original: Str) -> Bool {
   claim result == names_a_copy(name, original)
 
   name.ends_with(")") and name.bytes.strip_prefix(original) is some(rest) and rest.starts_with(" (")
 }
 
-fn RuleList.is_redundant(self, rule: Int) -> Bool {
+fn RuleList.compute_can_spare(self, rule: Int) -> Bool {
   claim result == @can_spare(rule)
 
   matched = @schema.inputs.intersection(@regions[rule].value) else return true

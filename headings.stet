@@ -100,7 +100,8 @@ fn Schema.headings_of(self, lines: [Space], outer: [Size], field: Size) -> List<
   for at, line in lines {
     invariant @are_headings_of(headings, lines[..at], outer, field)
 
-    if edit headings.last() is some(last) and share_a_heading(lines[at - 1], line, outer, field) {
+    if edit headings.last() is some(last)
+        and compute_are_alike_in(lines[at - 1], line, outer, field) {
       last.lines.high = at
     } else {
       headings.push(@heading_for(field, line, at))
@@ -110,7 +111,7 @@ fn Schema.headings_of(self, lines: [Space], outer: [Size], field: Size) -> List<
   headings
 }
 
-fn share_a_heading(a: Space, b: Space, outer: [Size], field: Size) -> Bool {
+fn compute_are_alike_in(a: Space, b: Space, outer: [Size], field: Size) -> Bool {
   claim result == are_alike_in(a, b, outer, field)
 
   a.sides[field] == b.sides[field] and outer.all(at => a.sides[at] == b.sides[at])

@@ -177,7 +177,7 @@ fn RuleList.dies_behind(self, rule: Int, added: [Frozen<Region>]) -> Bool {
   nearby = overlapping(matched, added)
   not nearby.is_empty()
     and find_uncovered(matched, nearby + @regions[..rule]) is none
-    and @is_source(rule, @schema.inputs)
+    and @compute_decides_within(rule, @schema.inputs)
 }
 
 fn RuleList.rules_without(self, removed: [Int]) -> List<Rule<Outcome>> {

@@ -2,8 +2,8 @@
 
 part of rulegrid
 
-// The spent copies have gone from this position on, and the rules before it are untouched.
-spec fn RuleList.is_weeded_from(
+// No droppable copy is left from this position on, and the rules before it are untouched.
+spec fn RuleList.has_dropped_copies_from(
   self,
   start: Int,
   first: Revision<Outcome>,
@@ -12,10 +12,10 @@ spec fn RuleList.is_weeded_from(
   @is_accounted_for_in(now)
     and identical(first.list.schema, @schema)
     and now.makes_no_dead_rule()
-    and first.is_weeded_to(now)
+    and first.only_drops_copies_in(now)
     and first.has_outcomes_of(now.list)
     and first.is_untouched_before(start, now)
-    and every at in start..now.origins.size { not now.has_spent_copy_at(at) }
+    and every at in start..now.origins.size { not now.has_droppable_copy_at(at) }
 }
 
 spec fn Revision.is_untouched_before(self, start: Int, now: Revision<Outcome>) -> Bool {
@@ -49,23 +49,23 @@ spec fn Revision.drops(self, gone: Int, after: Revision<Outcome>) -> Bool {
     and after.removed == [@origins[gone].from] + @removed
 }
 
-proof fn dropping_weeds<Outcome: Owned + Copy + Equal>(
+proof fn dropping_makes_progress<Outcome: Owned + Copy + Equal>(
   list: RuleList<Outcome>,
   gone: Int,
   first: Revision<Outcome>,
   before: Revision<Outcome>,
   after: Revision<Outcome>,
 ) {
-  require list.is_weeded_from(gone + 1, first, before)
-  require before.has_spent_copy_at(gone) and before.drops(gone, after)
-  claim list.is_weeded_from(gone, first, after)
+  require list.has_dropped_copies_from(gone + 1, first, before)
+  require before.has_droppable_copy_at(gone) and before.drops(gone, after)
+  claim list.has_dropped_copies_from(gone, first, after)
 
   dropping_keeps_account(list, gone, before, after)
   dropping_keeps_originals(gone, first, before, after)
   dropping_keeps_outcomes(gone, first, before, after)
   dropping_kills_no_rule(gone, before, after)
-  prove every at in gone..after.origins.size { not after.has_spent_copy_at(at) } by {
-    dropping_spends_no_later_copy(gone, before, after, at)
+  prove every at in gone..after.origins.size { not after.has_droppable_copy_at(at) } by {
+    dropping_frees_no_later_copy(gone, before, after, at)
   }
 }
 
@@ -87,9 +87,9 @@ proof fn dropping_keeps_originals<Outcome: Owned + Copy + Equal>(
   before: Revision<Outcome>,
   after: Revision<Outcome>,
 ) {
-  require before.has_spent_copy_at(gone) and before.drops(gone, after)
-  require first.is_weeded_to(before) and first.is_untouched_before(gone + 1, before)
-  claim first.is_weeded_to(after)
+  require before.has_droppable_copy_at(gone) and before.drops(gone, after)
+  require first.only_drops_copies_in(before) and first.is_untouched_before(gone + 1, before)
+  claim first.only_drops_copies_in(after)
 }
 
 // The dropped rule's inputs go to later rules, and every other input keeps its rule.
@@ -120,7 +120,7 @@ proof fn dropping_keeps_outcomes<Outcome: Owned + Copy + Equal>(
   before: Revision<Outcome>,
   after: Revision<Outcome>,
 ) {
-  require before.has_spent_copy_at(gone) and before.drops(gone, after)
+  require before.has_droppable_copy_at(gone) and before.drops(gone, after)
   require identical(first.list.schema, before.list.schema)
   require first.has_outcomes_of(before.list) and first.is_untouched_before(gone + 1, before)
   claim first.has_outcomes_of(after.list)
@@ -154,15 +154,16 @@ proof fn dropping_kills_no_rule<Outcome: Owned + Copy + Equal>(
   }
 }
 
-// A later rule only gains inputs, and the rules behind it are the same.
-proof fn dropping_spends_no_later_copy<Outcome: Owned + Copy + Equal>(
+// A later rule doesn't become droppable, since it only gains inputs, and the rules behind it are
+// the same.
+proof fn dropping_frees_no_later_copy<Outcome: Owned + Copy + Equal>(
   gone: Int,
   before: Revision<Outcome>,
   after: Revision<Outcome>,
   at: Int,
 ) {
   require before.drops(gone, after) and gone <= at < after.origins.size
-  claim if after.has_spent_copy_at(at) { before.has_spent_copy_at(at + 1) }
+  claim if after.has_droppable_copy_at(at) { before.has_droppable_copy_at(at + 1) }
 
   prove every point: List<Int> {
     if before.list.decider(point) == at + 1 { after.list.decider(point) == at }
