@@ -4,8 +4,8 @@
 pub module
 
 part adjust, agreement, axes, blocks, cells, chart, clear, copies, cuts, fields, grid, headings
-part paint, problems, revisions, rules, wording
-part proofs/agreement, proofs/copies, proofs/layouts, proofs/revisions
+part labels, paint, problems, revisions, rules, wording
+part proofs/agreement, proofs/copies, proofs/layouts, proofs/revisions, proofs/wording
 
 import json
 import unicode

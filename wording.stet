@@ -1,4 +1,4 @@
-// Turns geometry back into conditions and labels.
+// Turns areas back into conditions, for headings and for the rules that edits make.
 
 part of rulegrid
 
@@ -25,6 +25,24 @@ fn Schema.conditions_of(self, area: Space) -> List<Condition> {
   conditions
 }
 
+// The area has just the inputs that meet the conditions.
+spec fn Schema.is_area_of(self, area: Space, conditions: [Condition]) -> Bool {
+  every point: List<Int> {
+    area.has(point) == (@inputs.has(point) and @meets_all(point, conditions))
+  }
+}
+
+// The conditions on this field, by themselves, only allow values that the area has.
+spec fn Schema.holds_to(self, conditions: [Condition], at: Int, area: Space) -> Bool {
+  0 <= at < @fields.size and at < area.sides.size and every code: Int {
+    if @inputs.sides[at].has(code) and not area.sides[at].has(code) {
+      any condition in conditions {
+        condition.field == @fields[at].name and not @fields[at].allows(condition.allowed, code)
+      }
+    }
+  }
+}
+
 spec fn Condition.names_at_most_half(self, fields: [Field]) -> Bool {
   every field in fields {
     if field.name == @field
@@ -47,15 +65,15 @@ spec fn Schema.is_brief(self, conditions: [Condition], written: [Condition]) -> 
 // Rewords the conditions that the whole meets so that only a part of it does.
 fn Schema.narrowed(self, written: [Condition], whole: Space, part: Space) -> List<Condition> {
   proved require all_fit(written, @fields)
-    and @is_view_of(whole, written)
+    and @is_area_of(whole, written)
     and part.is_part_of(whole)
-  claim all_fit(result, @fields) and @is_view_of(part, result)
+  claim all_fit(result, @fields) and @is_area_of(part, result)
   claim @is_brief(result, written)
 
   proof space.sides_are_parts(part, whole)
   proof space.sides_are_parts(whole, @inputs)
   prove every at in 0..@fields.size { @holds_to(written, at, whole) } by {
-    conditions_hold_to_view(self, written, at, whole)
+    conditions_hold_to_area(self, written, at, whole)
   }
 
   var conditions = copy written
@@ -143,63 +161,4 @@ fn choices_at(choices: [Text], codes: ValueSet) -> List<Text> {
   claim result.size == value_set.count_in(codes.spans)
 
   codes.spans.flat_map(span => copy choices[span.low..=span.high])
-}
-
-// In English, as in "kg: 3 to 10". These types aren't Shown, since callers then couldn't save them
-// as JSON.
-pub fn Condition.label(self) -> Text { "{@field}: {@allowed.label()}" }
-
-pub fn Allowed.label(self) -> Text {
-  match self {
-    :ranges([]) | :one_of([]) => "nothing"
-    :none_of([]) => "any"
-    :ranges(spans) => spans.map(span_label).join(", ")
-    :one_of(choices) => choices.map(choice_label).join(", ")
-    :none_of(choices) => "any but {choices.map(choice_label).join(", ")}"
-  }
-}
-
-fn choice_label(choice: Text) -> Text {
-  if could_be_misread(choice) { quoted(choice) } else { choice }
-}
-
-// Returns a JSON string in which every character can be seen.
-fn quoted(choice: Str) -> Text {
-  claim result.starts_with(`"`)
-
-  var text = `"`
-  for c in json.quote(choice)[1..].chars {
-    if is_invisible(c) {
-      for unit in "{c}".to_utf16() { text.add("\\u{unit.hex(4)}") }
-    } else {
-      text.push_char(c)
-    }
-  }
-
-  text
-}
-
-// Whether it leaves no mark, or could be taken for a plain space.
-fn is_invisible(c: Char) -> Bool {
-  c is not ' '..='~'
-    and (unicode.is_default_ignorable(c) or unicode.category(c) is :control or c.is_space())
-}
-
-// Whether it looks like a label's own words or punctuation, or has parts that can't be seen.
-fn could_be_misread(choice: Str) -> Bool {
-  choice is "any" | "any but" | "nothing"
-    or choice.starts_with("any but ")
-    or choice.chars.any(c => c is ',' | '"' or c.is_unsafe_to_print() or is_invisible(c))
-    or unicode.display_width(choice) == 0
-    or unicode.words(choice).join(" ") != choice
-}
-
-fn span_label(span: Span) -> Text {
-  if span.low == span.high { return "{span.low}" }
-  match (span.low == Int.min_value(), span.high == Int.max_value()) {
-    (true, true) => "any"
-    (true, false) => "up to {span.high}"
-    (false, true) => "{span.low} or more"
-    (false, false) => "{span.low} to {span.high}"
-  }
 }

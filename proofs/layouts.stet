@@ -7,12 +7,6 @@ spec fn Schema.are_positions_of(self, fields: [Size], names: [Text]) -> Bool {
     and every at, field in fields { field < @fields.size and @fields[field].name == names[at] }
 }
 
-spec fn Schema.is_view_of(self, view: Space, fixed: [Condition]) -> Bool {
-  every point: List<Int> {
-    view.has(point) == (@inputs.has(point) and @meets_all(point, fixed))
-  }
-}
-
 // The heading over a line asks of an input just what the line's side does.
 proof fn heading_means_side(
   schema: Schema,
@@ -44,7 +38,7 @@ proof fn headings_mean_sides(
   line: Int,
   point: List<Int>,
 ) {
-  require schema.is_axis_of(axis, view) and schema.is_view_of(view, fixed)
+  require schema.is_axis_of(axis, view) and schema.is_area_of(view, fixed)
   require 0 <= depth <= axis.levels.size and 0 <= line < axis.lines.size
   claim schema.is_under(point, fixed, axis.levels[..depth], line)
     == (view.has(point) and axis.lines[line].has_in(axis.fields[..depth], point))
@@ -78,7 +72,7 @@ proof fn headings_are_true(
   names: [Text],
   fixed: [Condition],
 ) {
-  require schema.is_axis_of(axis, view) and schema.is_view_of(view, fixed)
+  require schema.is_axis_of(axis, view) and schema.is_area_of(view, fixed)
   require schema.are_positions_of(axis.fields, names)
   claim schema.has_true_headings(axis, names, fixed)
 
@@ -231,7 +225,7 @@ spec fn RuleList.is_axis_for(
   limits: [Limit],
 ) -> Bool {
   @schema.is_axis_of(axis, view)
-    and @schema.is_view_of(view, layout.fixed)
+    and @schema.is_area_of(view, layout.fixed)
     and @schema.are_limits_of(limits, layout.keep_apart)
     and every line in axis.lines {
       @is_cut_to(axis.fields.size, line, view, axis.fields, limits)

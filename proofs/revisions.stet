@@ -2,35 +2,6 @@
 
 part of rulegrid
 
-// The conditions on this field, by themselves, only allow values that the area has.
-spec fn Schema.holds_to(self, conditions: [Condition], at: Int, area: Space) -> Bool {
-  0 <= at < @fields.size and at < area.sides.size and every code: Int {
-    if @inputs.sides[at].has(code) and not area.sides[at].has(code) {
-      any condition in conditions {
-        condition.field == @fields[at].name and not @fields[at].allows(condition.allowed, code)
-      }
-    }
-  }
-}
-
-proof fn conditions_hold_to_view(schema: Schema, conditions: [Condition], at: Int, view: Space) {
-  require schema.is_view_of(view, conditions) and 0 <= at < schema.fields.size
-  claim schema.holds_to(conditions, at, view)
-
-  field = schema.fields[at]
-  prove schema.inputs.has(view.corner()) and schema.meets_all(view.corner(), conditions)
-  prove every code: Int {
-    if schema.inputs.sides[at].has(code) and not view.sides[at].has(code) {
-      any condition in conditions {
-        condition.field == field.name and not field.allows(condition.allowed, code)
-      }
-    }
-  } by {
-    point = view.corner().with_item_at(at, code)
-    prove schema.inputs.has(point) and not view.has(point)
-  }
-}
-
 // The rules and their origins are the first few groups, end to end, and each group has a start.
 spec fn are_laid_out<Outcome: Owned>(
   successors: [List<Successor<Outcome>>],
