@@ -4,7 +4,7 @@
 pub module
 
 part adjust, agreement, axes, blocks, cells, chart, clear, copies, cuts, fields, grid, headings
-part labels, paint, problems, revisions, rules, wording
+part labels, paint, problems, revisions, rules, schema, wording
 part proofs/agreement, proofs/copies, proofs/layouts, proofs/revisions, proofs/wording
 
 import json
