@@ -109,7 +109,7 @@ fn RuleList.split_rule(self, at: Size, area: Space, field: Size) -> SplitRule<Ou
       region.has(point) == (matched.sides[field].has(point[field]) and rest.has(point))
     }
   } by {
-    space.side_is_within(matched, region.value, field, point[field])
+    side_is_within(matched, region.value, field, point[field])
   }
 
   SplitRule {

@@ -64,7 +64,7 @@ fn Axis.areas_of(self, lines: Span) -> List<Space> {
   }
 
   claim if succeeds {
-    every area in result { area.includes_one_of(@lines) }
+    every area in result { includes_one_of(area, @lines) }
   }
 
   if not (0 <= lines.low <= lines.high < @size()) { fail Problem.outside_grid }

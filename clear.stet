@@ -85,7 +85,7 @@ fn RuleList.compute_matches_in_any(self, rule: Int, areas: [Space]) -> Bool {
 
   for area in areas {
     matched = area.intersection(@regions[rule].value) else continue
-    proof space.has_a_point(matched)
+    proof has_a_point(matched)
     return true
   }
 

@@ -77,7 +77,7 @@ pub fn RuleList.grid(self, layout: Layout) -> Grid<Outcome> fails Problem {
   keep_apart = layout.keep_apart.map(condition => @schema.limit_of(condition))
   view =
     @schema.inputs.intersection(@schema.region_of(layout.fixed)) else fail Problem.nothing_to_show
-  proof space.has_a_point(view)
+  proof has_a_point(view)
 
   rows = @axis_of(view, down, keep_apart)
   columns = @axis_of(view, across, keep_apart)
@@ -89,7 +89,7 @@ pub fn RuleList.grid(self, layout: Layout) -> Grid<Outcome> fails Problem {
   prove every row in rows.lines {
     every column in columns.lines { row.crosses(column) }
   } by {
-    space.narrowings_cross(view, row, down, column, across)
+    narrowings_cross(view, row, down, column, across)
   }
 
   Grid { list: self, rows, columns }

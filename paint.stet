@@ -99,7 +99,7 @@ fn RuleList.would_change(self, area: Space, outcome: Outcome) -> Bool {
   proved require area.is_part_of(@schema.inputs)
   claim result == any point: List<Int> { area.has(point) and @outcome_at(point) != outcome }
 
-  proof space.has_a_point(area)
+  proof has_a_point(area)
   @cell_of(area).content != :single(outcome)
 }
 

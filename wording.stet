@@ -70,8 +70,8 @@ fn Schema.narrowed(self, written: [Condition], whole: Space, part: Space) -> Lis
   claim all_fit(result, @fields) and @is_area_of(part, result)
   claim @is_brief(result, written)
 
-  proof space.sides_are_parts(part, whole)
-  proof space.sides_are_parts(whole, @inputs)
+  proof sides_are_parts(part, whole)
+  proof sides_are_parts(whole, @inputs)
   prove every at in 0..@fields.size { @holds_to(written, at, whole) } by {
     conditions_hold_to_area(self, written, at, whole)
   }
@@ -119,7 +119,7 @@ fn Schema.shortest_condition_on(self, field: Size, area: Space) -> Condition {
   kept = area.sides[field]
   if @fields[field].domain is :choices(choices) and choices.size < 2 * kept.count() {
     left_out = @inputs.sides[field].intersection(kept.complement())
-    proof space.sides_are_parts(area, @inputs)
+    proof sides_are_parts(area, @inputs)
     prove every span in kept.spans { kept.has(span.low) and kept.has(span.high) }
     prove every span in left_out.spans { left_out.has(span.low) and left_out.has(span.high) }
     proof value_set.counts_fit(kept.spans, left_out.spans, choices.size)

@@ -1,5 +1,3 @@
-import ./value_set { Span, ValueSet }
-
 // Each side is its lowest and highest values.
 fn rectangle(sides: [(Int, Int)]) -> Space {
   Space(sides.map(((low, high)) => ValueSet([Span { low, high }])))
@@ -19,7 +17,7 @@ test "no holes leave the whole, and holes that fill it leave nothing" {
 }
 
 test "hidden points need no part, and don't narrow one" {
-  hidden = Frozen.of(rectangle([(0, 9), (7, 9)]).region_in(square()))
+  hidden = Frozen.of(region_in(square(), rectangle([(0, 9), (7, 9)])))
   expect carve(square(), [rectangle([(0, 4), (0, 6)])], [hidden]) == [rectangle([(5, 9), (0, 9)])]
 }
 

@@ -75,61 +75,14 @@ pub fn Space.corner(self) -> List<Int> {
   @sides.map(side => side.spans[0].low)
 }
 
-pub proof fn has_a_point(space: Space) {
-  claim any point: List<Int> { space.has(point) }
+pub fn Space.with_side(take self, field: Size, take side: Frozen<ValueSet>) -> Space {
+  require field < @sides.size
+  proved require side.spans.size > 0
+  claim identical(result.sides, (old self).sides.with_item_at(field, old side))
 
-  prove space.has(space.corner())
-}
-
-// Each value of a side is in some point, so it's within the limits that all the points are.
-pub proof fn side_is_within(space: Space, region: Region, field: Int, value: Int) {
-  require 0 <= field < space.sides.size
-  require every point: List<Int> {
-    if space.has(point) { region.has(point) }
-  }
-
-  claim if space.sides[field].has(value) {
-    every limit in region.limits { limit.field != field or limit.values.has(value) }
-  }
-
-  if space.sides[field].has(value) {
-    point = space.corner().with_item_at(field, value)
-    prove space.has(point)
-  }
-}
-
-pub proof fn sides_are_parts(part: Space, whole: Space) {
-  require part.is_part_of(whole)
-  claim part.sides.size == whole.sides.size
-    and every field in 0..part.sides.size { part.sides[field].is_part_of(whole.sides[field].value) }
-
-  prove whole.has(part.corner())
-  prove every field in 0..part.sides.size {
-    every value: Int {
-      if part.sides[field].has(value) { whole.sides[field].has(value) }
-    }
-  } by {
-    point = part.corner().with_item_at(field, value)
-    prove part.has(point)
-  }
-}
-
-// Two parts that narrow different fields share a point, which takes each field from its own part.
-pub proof fn narrowings_cross(
-  whole: Space,
-  a: Space,
-  a_fields: [Size],
-  b: Space,
-  b_fields: [Size],
-) {
-  require a.narrows(whole, a_fields) and b.narrows(whole, b_fields)
-  require every field in a_fields { not b_fields.has(field) }
-  claim a.crosses(b)
-
-  (in_a, in_b) = (a.corner(), b.corner())
-  point = range_list(0, whole.sides.size)
-    .map(field => if a.sides[field] == whole.sides[field] { in_b[field] } else { in_a[field] })
-  prove a.has(point) and b.has(point)
+  var sides = @sides
+  sides[field] = side
+  Space { sides }
 }
 
 // Returns the part that's within the limit, or none if there's no such part.
@@ -154,9 +107,7 @@ pub fn Space.inside(take self, limit: Limit) -> Space? {
   }
 
   if side.is_empty() { return none }
-  var sides = @sides
-  sides[limit.field] = side
-  Space { sides }
+  @with_side(limit.field, side)
 }
 
 pub fn Space.outside(self, limit: Limit) -> Space? {
@@ -287,132 +238,4 @@ pub fn Space.split(self, field: Size, cuts: [Int]) -> List<Space> {
 
 fn Space.between(self, field: Size, low: Int, high: Int) -> Space? {
   (copy self).inside(Limit { field, values: Frozen.of(ValueSet([Span { low, high }])) })
-}
-
-pub spec fn Space.includes_one_of(self, parts: [Space]) -> Bool {
-  any part in parts { part.is_part_of(self) }
-}
-
-// Joins each run of parts that only differ in one field.
-pub fn joined_along(parts: [Space], field: Size) -> List<Space> {
-  claim every point: List<Int> { in_any(result, point) == in_any(parts, point) }
-  claim every whole in result { whole.includes_one_of(parts) }
-
-  var joined = List<Space>(), start = 0
-  for at, part in parts {
-    invariant 0 <= start <= at and (start == at or at < parts.size)
-    invariant every point: List<Int> { in_any(joined, point) == in_any(parts[..start], point) }
-
-    if parts.get(at + 1) is some(next) and next.lines_up_with(parts[start], field) { continue }
-    joined.push(if at == start { part } else { union_along(parts[start..=at], field) })
-    start = at + 1
-  }
-
-  joined
-}
-
-// Whether the two only differ in this field.
-fn Space.lines_up_with(self, other: Space, field: Size) -> Bool {
-  claim result
-    == (@sides.size == other.sides.size
-      and every at, side in @sides { at == field or side == other.sides[at] })
-
-  if @sides.size != other.sides.size { return false }
-  for at, side in @sides {
-    if at != field and side != other.sides[at] { return false }
-  }
-
-  true
-}
-
-// The run is joined all at once, since adding a part at a time would keep copying a scattered side.
-fn union_along(run: [Space], field: Size) -> Space {
-  require run.size > 0 and field < run[0].sides.size
-  proved require every part in run { part.lines_up_with(run[0], field) }
-  claim every point: List<Int> { result.has(point) == in_any(run, point) }
-
-  values = ValueSet(run.flat_map(part => copy part.sides[field].spans))
-  prove every value: Int {
-    values.has(value) == any part in run { part.sides[field].has(value) }
-  }
-
-  var sides = run[0].sides
-  sides[field] = Frozen.of(values)
-  Space { sides }
-}
-
-// In some field, the two have no value in common.
-spec fn Space.misses(self, other: Space) -> Bool {
-  @sides.size == other.sides.size and any field in 0..@sides.size {
-    every value: Int {
-      not (@sides[field].has(value) and other.sides[field].has(value))
-    }
-  }
-}
-
-fn Space.overlaps(self, other: Space) -> Bool {
-  require @sides.size == other.sides.size
-  claim result == not @misses(other)
-
-  for field, side in @sides {
-    if not side.overlaps(other.sides[field].value) { return false }
-  }
-
-  true
-}
-
-// Returns a limit for each field in which the space lacks some of the whole's values.
-pub fn Space.region_in(self, whole: Space) -> Region {
-  require @sides.size == whole.sides.size
-  claim every point: List<Int> {
-    if whole.has(point) { result.has(point) == @has(point) }
-  }
-
-  var limits = List<Limit>()
-  for field, side in @sides {
-    if not whole.sides[field].is_within(side.value) { limits.push(Limit { field, values: side }) }
-  }
-
-  Region { limits }
-}
-
-// Returns a part that has the seed, and couldn't have one more value without meeting a hole.
-pub fn Space.widest_around(self, seed: [Int], holes: [Space]) -> Space {
-  require holes.all(hole => hole.sides.size == @sides.size)
-  proved require @has(seed) and not in_any(holes, seed)
-  claim result.has(seed)
-  claim every point: List<Int> {
-    if result.has(point) { @has(point) and not in_any(holes, point) }
-  }
-
-  var part = Space(seed.map(value => ValueSet([Span { low: value, high: value }])))
-  for field in 0..@sides.size {
-    invariant part.has(seed)
-    invariant every at in 0..@sides.size { part.sides[at].is_part_of(@sides[at].value) }
-    invariant every hole in holes { part.misses(hole) }
-
-    part = part.stretched(field, self, holes)
-  }
-
-  part
-}
-
-// Gives one field all of the whole's values that the holes leave free.
-fn Space.stretched(self, field: Size, whole: Space, holes: [Space]) -> Space {
-  require field < @sides.size and field < whole.sides.size
-  proved require @sides[field].is_part_of(whole.sides[field].value)
-  proved require every hole in holes { @misses(hole) }
-  claim @narrows(result, [field]) and result.sides[field].is_part_of(whole.sides[field].value)
-  claim every hole in holes { result.misses(hole) }
-
-  var sides = copy @sides
-  sides[field] = whole.sides[field]
-  var wider = Space { sides }
-  for hole in holes {
-    if not wider.overlaps(hole) { continue }
-    wider = wider.outside(Limit { field, values: hole.sides[field] })
-      else panic("the values that it started with are still free")
-  }
-
-  wider
 }

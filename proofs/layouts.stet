@@ -161,7 +161,7 @@ proof fn band_is_merged<Outcome: Owned + Copy + Equal>(
   }
 
   if area.is_part_of(list.schema.inputs) and list.is_band(values, area, field, limits) {
-    space.sides_are_parts(area, list.schema.inputs)
+    sides_are_parts(area, list.schema.inputs)
     prove every a: Int, b: Int {
       if area.sides[field].has(a) and area.sides[field].has(b) {
         are_kept_apart(limits, field, a, b)
