@@ -102,7 +102,7 @@ fn RuleList.split_rule(self, at: Size, area: Space, field: Size) -> SplitRule<Ou
   }
 
   region = @regions[at]
-  matched = try area.intersection(region.value)
+  matched = try area.intersect_region(region.value)
   rest = Region { limits: region.limits.filter(limit => limit.field != field) }
   prove every point: List<Int> {
     if area.has(point) {
@@ -143,7 +143,7 @@ fn disagree<Outcome: Owned + Equal>(
     }
 
     (has_a, has_b) = (rule.values.contains(a), rule.values.contains(b))
-    if has_a != has_b and area.intersection(rule.rest.value) is some(matched) {
+    if has_a != has_b and area.intersect_region(rule.rest.value) is some(matched) {
       other = if has_a { b } else { a }
       if not always_gives(rules[at + 1..], other, rule.outcome, matched, copy earlier) {
         return true
@@ -192,7 +192,7 @@ fn always_gives<Outcome: Owned + Equal>(
     if not rule.values.contains(value) { continue }
     if rule.outcome == outcome {
       settled.push(rule.rest)
-    } else if area.intersection(rule.rest.value) is some(matched) {
+    } else if area.intersect_region(rule.rest.value) is some(matched) {
       if find_uncovered(matched, settled) is not none { return false }
     }
   }

@@ -76,7 +76,7 @@ fn Axis.areas_of(self, lines: Span) -> List<Space> {
 
 fn crossings(rows: [Space], columns: [Space]) -> List<Space> {
   proved require every row in rows {
-    every column in columns { row.crosses(column) }
+    every column in columns { row.shares_a_point_with(column) }
   }
 
   claim every point: List<Int> {

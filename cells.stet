@@ -85,7 +85,7 @@ fn RuleList.compute_decides_within(self, rule: Int, area: Space) -> Bool {
   proved require area.is_part_of(@schema.inputs)
   claim result == @decides_within(rule, area)
 
-  matched = area.intersection(@regions[rule].value) else return false
+  matched = area.intersect_region(@regions[rule].value) else return false
   has_uncovered(matched, @regions[..rule])
 }
 

@@ -84,7 +84,7 @@ fn RuleList.compute_matches_in_any(self, rule: Int, areas: [Space]) -> Bool {
   claim result == @matches_in_any(rule, areas)
 
   for area in areas {
-    matched = area.intersection(@regions[rule].value) else continue
+    matched = area.intersect_region(@regions[rule].value) else continue
     proof has_a_point(matched)
     return true
   }

@@ -123,7 +123,7 @@ fn compute_names_a_copy(name: Str, original: Str) -> Bool {
 fn RuleList.compute_can_spare(self, rule: Int) -> Bool {
   claim result == @can_spare(rule)
 
-  matched = @schema.inputs.intersection(@regions[rule].value) else return true
+  matched = @schema.inputs.intersect_region(@regions[rule].value) else return true
 
   // These have the inputs that the rule doesn't decide, and those that are known not to need it.
   var settled = overlapping(matched, @regions[..rule])
@@ -140,7 +140,7 @@ fn RuleList.compute_can_spare(self, rule: Int) -> Bool {
       }
     }
 
-    shared = matched.intersection(@regions[later].value) else continue
+    shared = matched.intersect_region(@regions[later].value) else continue
     if @rules[later].outcome == @rules[rule].outcome {
       if shared == matched { return true }
       settled.push(@regions[later])

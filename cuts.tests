@@ -8,7 +8,7 @@ fn cuts_of_x(
     [number_field("x", 1, 9), number_field("y", 1, 9)],
     rules.map(((when, outcome)) => Rule { name: "", when, outcome }),
   )
-  area = list.schema.inputs.intersection(list.schema.region_of(fixed)) else panic("no inputs")
+  area = list.schema.inputs.intersect_region(list.schema.region_of(fixed)) else panic("no inputs")
   list.cuts_of(area, 0, list.schema.region_of(keep_apart).limits)
 }
 

@@ -24,7 +24,7 @@ pub type Grid<Outcome: Owned + Copy + Equal> {
   claim every line in @rows.lines { line.is_part_of(@list.schema.inputs) }
   // Every cell stands for some input.
   claim every row in @rows.lines {
-    every column in @columns.lines { row.crosses(column) }
+    every column in @columns.lines { row.shares_a_point_with(column) }
   }
 
 spec fn Grid.stands_for(self, row: Int, column: Int, point: [Int]) -> Bool {
@@ -75,8 +75,8 @@ pub fn RuleList.grid(self, layout: Layout) -> Grid<Outcome> fails Problem {
   down = layout.down.map(name => @schema.position_of(name))
   if repeated(layout.across + layout.down) is some(name) { fail Problem.repeated_field(name) }
   keep_apart = layout.keep_apart.map(condition => @schema.limit_of(condition))
-  view =
-    @schema.inputs.intersection(@schema.region_of(layout.fixed)) else fail Problem.nothing_to_show
+  view = @schema.inputs.intersect_region(@schema.region_of(layout.fixed))
+    else fail Problem.nothing_to_show
   proof has_a_point(view)
 
   rows = @axis_of(view, down, keep_apart)
@@ -87,9 +87,9 @@ pub fn RuleList.grid(self, layout: Layout) -> Grid<Outcome> fails Problem {
   proof axis_is_merged(self, columns, view, keep_apart, layout)
 
   prove every row in rows.lines {
-    every column in columns.lines { row.crosses(column) }
+    every column in columns.lines { row.shares_a_point_with(column) }
   } by {
-    narrowings_cross(view, row, down, column, across)
+    narrowings_share_a_point(view, row, down, column, across)
   }
 
   Grid { list: self, rows, columns }
@@ -143,11 +143,12 @@ fn Grid.area_of(self, row: Int, column: Int) -> Space {
 }
 
 fn crossing(rows: Space, columns: Space) -> Space {
-  proved require rows.crosses(columns)
+  proved require rows.shares_a_point_with(columns)
   claim never panics
   claim every point: List<Int> {
     result.has(point) == (rows.has(point) and columns.has(point))
   }
 
-  rows.shared_with(columns) else panic("rows and columns narrow different fields, so they cross")
+  rows.intersect_space(columns)
+    else panic("rows and columns narrow different fields, so they cross")
 }

@@ -173,7 +173,7 @@ fn RuleList.dies_behind(self, rule: Int, added: [Frozen<Region>]) -> Bool {
       if @schema.inputs.has(point) and @decider(point) == rule { is_covered(added, point) }
     })
 
-  matched = @schema.inputs.intersection(@regions[rule].value) else return false
+  matched = @schema.inputs.intersect_region(@regions[rule].value) else return false
   nearby = overlapping(matched, added)
   not nearby.is_empty()
     and find_uncovered(matched, nearby + @regions[..rule]) is none

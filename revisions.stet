@@ -181,7 +181,7 @@ fn RuleList.narrowings(self, rule: Int, holes: [Space]) -> List<List<Condition>>
     }
   }
 
-  matched = @schema.inputs.intersection(@regions[rule].value) else return []
+  matched = @schema.inputs.intersect_region(@regions[rule].value) else return []
   parts = carve(matched, holes, @regions[..rule])
   conditions = parts.map(part => @schema.narrowed(@rules[rule].when, matched, part))
   prove every point: List<Int> {

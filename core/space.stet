@@ -51,7 +51,7 @@ pub spec fn Space.is_part_of(self, whole: Space) -> Bool {
   }
 }
 
-pub spec fn Space.crosses(self, other: Space) -> Bool {
+pub spec fn Space.shares_a_point_with(self, other: Space) -> Bool {
   any point: List<Int> { @has(point) and other.has(point) }
 }
 
@@ -126,7 +126,8 @@ pub fn Space.outside(self, limit: Limit) -> Space? {
   (copy self).inside(Limit { field: limit.field, values: Frozen.of(limit.values.complement()) })
 }
 
-pub fn Space.intersection(self, region: Region) -> Space? {
+// Returns the part that's in the region, or none if there's no such part.
+pub fn Space.intersect_region(self, region: Region) -> Space? {
   claim if result is some(part) { part.sides.size == @sides.size }
   claim every point: List<Int> {
     (result is some(part) and part.has(point)) == (@has(point) and region.has(point))
@@ -145,7 +146,8 @@ pub fn Space.intersection(self, region: Region) -> Space? {
   rest
 }
 
-pub fn Space.shared_with(self, other: Space) -> Space? {
+// The same, for the part that's in another space.
+pub fn Space.intersect_space(self, other: Space) -> Space? {
   require @sides.size == other.sides.size
   claim every point: List<Int> {
     (result is some(part) and part.has(point)) == (@has(point) and other.has(point))

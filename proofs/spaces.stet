@@ -42,10 +42,16 @@ proof fn sides_are_parts(part: Space, whole: Space) {
 }
 
 // Two parts that narrow different fields share a point, which takes each field from its own part.
-proof fn narrowings_cross(whole: Space, a: Space, a_fields: [Size], b: Space, b_fields: [Size]) {
+proof fn narrowings_share_a_point(
+  whole: Space,
+  a: Space,
+  a_fields: [Size],
+  b: Space,
+  b_fields: [Size],
+) {
   require a.narrows(whole, a_fields) and b.narrows(whole, b_fields)
   require every field in a_fields { not b_fields.has(field) }
-  claim a.crosses(b)
+  claim a.shares_a_point_with(b)
 
   (in_a, in_b) = (a.corner(), b.corner())
   point = range_list(0, whole.sides.size)
