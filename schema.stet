@@ -139,15 +139,15 @@ fn Schema.limit_of(self, condition: Condition) -> Limit {
   }
 
   field = @position_of(condition.field)
-  var codes = @fields[field].codes_of(condition.allowed, @indexes[field])
-
-  // A scattered set is only quick to compare if it has no open end.
-  if condition.allowed is :none_of(_) { codes = codes.intersection(@inputs.sides[field].value) }
+  codes = @fields[field].codes_of(condition.allowed, @indexes[field], @inputs.sides[field].value)
   Limit { field, values: Frozen.of(codes) }
 }
 
-fn Field.codes_of(self, allowed: Allowed, index: ChoiceIndex) -> ValueSet {
+// "None of" is taken from the field's own codes, since a scattered set is only quick to compare if
+// it has no open end.
+fn Field.codes_of(self, allowed: Allowed, index: ChoiceIndex, all_codes: ValueSet) -> ValueSet {
   proved require @has_distinct_choices() and @is_indexed_by(index)
+  proved require every code: Int { all_codes.has(code) == (@value_of(code) is not none) }
   claim succeeds == @accepts(allowed)
   claim if succeeds {
     every code: Int {
@@ -162,7 +162,7 @@ fn Field.codes_of(self, allowed: Allowed, index: ChoiceIndex) -> ValueSet {
       ValueSet(spans)
     }
     :one_of(choices) => @codes_of_choices(choices, index)
-    :none_of(choices) => @codes_of_choices(choices, index).complement()
+    :none_of(choices) => all_codes.without(@codes_of_choices(choices, index))
   }
 }
 

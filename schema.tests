@@ -17,6 +17,11 @@ test "conditions that don't fit the fields are refused" {
   expect parcels().limit_of(between("kg", 9, 3)) fails :backward_range("kg")
 }
 
+test "the codes of a \"none of\" have no open end" {
+  expect parcels().limit_of(none_of("zone", ["EU"])).values.spans
+    == [Span { low: 0, high: 0 }, Span { low: 2, high: 2 }]
+}
+
 test "choices are numbered in the field's order" {
   expect parcels().limit_of(one_of("zone", ["world", "EU", "EU"])).values.spans
     == [Span { low: 1, high: 2 }]

@@ -118,7 +118,7 @@ fn Schema.shortest_condition_on(self, field: Size, area: Space) -> Condition {
 
   kept = area.sides[field]
   if @fields[field].domain is :choices(choices) and choices.size < 2 * kept.count() {
-    left_out = @inputs.sides[field].intersection(kept.complement())
+    left_out = @inputs.sides[field].without(kept.value)
     proof sides_are_parts(area, @inputs)
     prove every span in kept.spans { kept.has(span.low) and kept.has(span.high) }
     prove every span in left_out.spans { left_out.has(span.low) and left_out.has(span.high) }

@@ -94,6 +94,7 @@ fn bits_of(spans: [Span]) -> BitSet {
   proved require every span in spans { 0 <= span.low <= span.high < Size.largest() }
   claim every value: Int { result.has(value) == in_spans(spans, value) }
 
+  // The highest span goes in first, so that the set grows to its full size at once.
   var bits = BitSet.new()
   for at, span in reverse spans {
     invariant every value: Int { bits.has(value) == in_spans(spans[at..], value) }
@@ -272,6 +273,12 @@ pub fn ValueSet.complement(self) -> ValueSet {
 
   gaps.push(Span { low, high: Int.max_value() })
   ValueSet.of_tidy(gaps)
+}
+
+pub fn ValueSet.without(self, other: ValueSet) -> ValueSet {
+  claim every value: Int { result.has(value) == (@has(value) and not other.has(value)) }
+
+  @intersection(other.complement())
 }
 
 // Returns each number that's in the set when the one below it isn't, or the reverse.
