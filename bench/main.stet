@@ -136,7 +136,8 @@ fn measure_undoing(title: Str, plain: RuleList<Int>) {
 
   all = block((0, 0), (49, 49))
   peak = RuleList(fields, named).grid(layout).adjust(all, "peak", outcome => outcome + 1).list.rules
-  for rules in [peak, peak.sorted_by(rule => not rule.name.ends_with(")"))] {
+  moved = peak.sorted_by(rule => not rule.name.ends_with(")"))
+  for (order, rules) in [("copies in place", peak), ("copies at the front", moved)] {
     list = RuleList(copy fields, rules)
     start = Clock.monotonic()
     grid = list.grid(layout)
@@ -144,7 +145,7 @@ fn measure_undoing(title: Str, plain: RuleList<Int>) {
     shown = Clock.monotonic()
     removed = grid.adjust(all, "off", outcome => outcome - 1).removed.size
     Console.print(
-      "{title}: {cells} cells in {(shown - start).ms()} ms, {removed} copies dropped in {(Clock.monotonic() - shown).ms()} ms"
+      "{title}, {order}: {cells} cells in {(shown - start).ms()} ms, {removed} copies dropped in {(Clock.monotonic() - shown).ms()} ms"
     )
   }
 }
