@@ -86,6 +86,9 @@ fn RuleList.compute_decides_within(self, rule: Int, area: Space) -> Bool {
   claim result == @decides_within(rule, area)
 
   matched = area.intersect_region(@regions[rule].value) else return false
+
+  // This is asked of every rule, and a tier overlaps all of those before it, so the first pass
+  // pays.
   has_uncovered(matched, @regions[..rule])
 }
 
@@ -93,5 +96,6 @@ fn RuleList.has_gap_in(self, area: Space) -> Bool {
   proved require area.is_part_of(@schema.inputs)
   claim result == @decides_within(none, area)
 
+  // The first pass of `has_uncovered` would make the cells of a few tangled rules slower.
   find_uncovered(area, @regions) is not none
 }

@@ -38,8 +38,10 @@ pub fn find_uncovered(whole: Space, covers: [Frozen<Region>]) -> List<Int>? {
   none
 }
 
-// Before it searches, it takes away each cover that leaves a single piece, all in one pass. That
-// settles a table of tiers, in whatever order they come.
+// Whether `find_uncovered` would find a point. Before it searches, it takes away each cover that
+// leaves a single piece, all in one pass. That settles a table of tiers, in whatever order they
+// come, but it's extra work where the covers are tangled. So ask `find_uncovered`, even for a yes
+// or no, unless the question proves slow on tiers.
 pub fn has_uncovered(whole: Space, covers: [Frozen<Region>]) -> Bool {
   claim result == any point: List<Int> { whole.has(point) and not is_covered(covers, point) }
 
