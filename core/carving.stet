@@ -114,7 +114,7 @@ fn stretched(part: Space, field: Size, whole: Space, holes: [Space]) -> Space {
   claim part.narrows(result, [field]) and result.sides[field].is_part_of(whole.sides[field].value)
   claim every hole in holes { are_apart_in_some_field(result, hole) }
 
-  var wider = part.with_side(field, whole.sides[field])
+  var wider = (copy part).with_side(field, whole.sides[field])
   for hole in holes {
     if compute_are_apart_in_some_field(wider, hole) { continue }
     wider = wider.outside(Limit { field, values: hole.sides[field] })
