@@ -14,6 +14,7 @@ pub fn joined_along(parts: [Space], field: Size) -> List<Space> {
 
   var joined = List<Space>(), start = 0
   for at, part in parts {
+    // The run that begins at `start` is still to be joined, and none is left over at the end.
     invariant 0 <= start <= at and (start == at or at < parts.size)
     invariant every point: List<Int> { in_any(joined, point) == in_any(parts[..start], point) }
 
