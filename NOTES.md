@@ -19,15 +19,21 @@ None.
 13. A program that imports the package can be released.
 
 ## Other rules that a user would notice
-- A rule that no input meets is accepted, and so is a condition that goes past its field's range.
-- An input's entries that aren't for a field are ignored.
+- Valid fields have different names, and each has some values and repeats no choice.
+- A valid condition names a field of its kind, and has no unknown choice or backward range. It may go past its field's range, and a rule that no input meets is accepted.
+- A valid layout has valid conditions, and fields that exist. None goes across or down twice, and some input meets all of the fixed conditions.
+- A valid block has a cell, and is wholly on the grid.
+- A valid input has a possible value for each field. Its other entries are ignored.
+- A row or a column has one heading for each of its side's fields, in the layout's order. Only neighbors merge, so a heading never skips a value that's on the grid.
 - A field may be fixed and also go across or down, which narrows its headings.
 - Keeping values apart does nothing if their field isn't across or down.
 - An inner field is cut afresh under each outer heading.
 - The choices that could be misread in a label are "any", "nothing", "any but", one whose first words are "any but", a blank one, and one with a comma, a quote or odd spacing.
+- The invisible characters are those that Unicode calls default ignorable, control characters, and any white space but the plain space. A choice that holds one is quoted, with a JSON escape for each.
+- An open end that was saved as Int's least or greatest number loads too.
 - A painted rule is called "painted" unless it's given a name, and its ranges stop at the field's own ends.
 - A copy or a piece is as wide as it can be, so those of one rule may overlap.
-- In a copy or a piece, the conditions that stay come first. Those of narrowed fields follow in the fields' order, and their ranges stop at the field's own ends.
+- In a copy or a piece, the conditions that stay come first, as they were written. One for each narrowed field follows, in the fields' order. Its choices are in the field's order, and its ranges stop at the field's own ends.
 - An adjustment tries its change on the rules in the list's order.
 - A copy is dropped even if its inputs then go to some other rule than its original, so long as that gives the same outcome.
 - Copies are dropped from the last to the first, so one that goes never holds back an earlier one.

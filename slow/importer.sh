@@ -15,7 +15,8 @@ stet add "$package" local/rulegrid
 rm -f src/main.tests
 
 readme_blocks() {
-  awk -v fence="\`\`\`$1" '/^```/ { is_wanted = ($0 == fence); next } is_wanted' "$package/README.md"
+  awk -v fence="\`\`\`$1" '/^```/ { is_wanted = ($0 == fence); next } is_wanted' \
+    "$package/README.md"
 }
 
 # The second example goes at the end of the first one's main.
